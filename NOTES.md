@@ -1,0 +1,15 @@
+# Notes
+
+## Open questions
+- **Is a node's "deepest level" a connectivity, or a depth in the hierarchy?** They differ when a
+  child is tougher than its parent by more than one. Here `level` is the highest connectivity of any
+  block that has the node, and `depth` gives the other reading.
+
+## Rules that must always hold
+1. A block with connectivity k stays connected after any fewer than k of its nodes are removed.
+2. A block's separator has exactly k of its members, and really splits it. A block only lacks one if
+   all its members are linked to each other.
+3. A child block is inside its parent, and is strictly tougher.
+4. No tough group is missed: a group with connectivity k is inside a block that has at least k.
+5. A block is as large as it can be without getting weaker, and is listed only once.
+6. A node's level is the highest connectivity of any block that has it.
