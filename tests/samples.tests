@@ -18,3 +18,41 @@ pub fn random_links(edit rng: random.Rng, size: Int, percent: Int) -> List<(Int,
 pub fn path(nodes: [Int]) -> List<(Int, Int)> {
   List.filled_by(nodes.size - 1, i => (nodes[i], nodes[i + 1]))
 }
+
+// Links all of these nodes to each other.
+pub fn clique(nodes: [Int]) -> List<(Int, Int)> {
+  var links = List<(Int, Int)>()
+  for i, b in nodes {
+    for a in nodes[..i] { links.push((a, b)) }
+  }
+
+  links
+}
+
+// Overlapping clumps, with a few stray links. Unlike a purely random network, this often has a
+// separator that's smaller than any node's set of neighbors.
+pub fn clumpy_links(edit rng: random.Rng, size: Int) -> List<(Int, Int)> {
+  var nodes = List.filled_by(size, node => node), links = List<(Int, Int)>()
+  rng.shuffle(edit nodes)
+  var start = 0, end = 0
+  while end < size {
+    end = min(start + rng.between(3, 7), size)
+    links.append(clique(nodes[start..end]).filter(_ => rng.below(12) > 0))
+    start = max(end - rng.below(4), start + 1)
+  }
+
+  for _ in 0..rng.below(size / 2 + 1) { links.push((rng.below(size), rng.below(size))) }
+  links
+}
+
+// Either kind of network, at any density.
+pub fn any_links(edit rng: random.Rng, size: Int) -> List<(Int, Int)> {
+  if rng.below(3) > 0 { return clumpy_links(edit rng, size) }
+  percent = rng.between(10, 100)
+  random_links(edit rng, size, percent)
+}
+
+// A ring in which each node is linked to the next `reach` nodes. Its connectivity is twice that.
+pub fn ring(size: Int, reach: Int) -> List<(Int, Int)> {
+  List.filled_by(size * reach, i => (i / reach, (i / reach + i % reach + 1) % size))
+}
