@@ -45,3 +45,25 @@ pub fn Model.connectivities(self) -> List<Int> {
 
   fewest
 }
+
+// The whole network, and each connected set that no larger set around it is as tough as. Each comes
+// with its connectivity.
+pub fn Model.blocks(self) -> Map<Int, Int> {
+  connectivities = @connectivities()
+  everyone = connectivities.size - 1
+  var blocks = Map.of_pairs([(everyone, connectivities[everyone])])
+
+  // The highest connectivity of each set, or of any set around it.
+  var best = copy connectivities
+  for set in reverse 0..everyone {
+    var around = 0
+    for node in 0..@size {
+      if (set & (1 << node)) == 0 { around = max(around, best[set | (1 << node)]) }
+    }
+
+    if connectivities[set] > around { blocks[set] = connectivities[set] }
+    best[set] = max(best[set], around)
+  }
+
+  blocks
+}

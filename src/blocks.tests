@@ -1,0 +1,69 @@
+import random
+import ../tests/model { Model, set_of }
+import ../tests/samples { any_links, clique, path }
+
+fn outline(size: Size, links: [(Int, Int)]) -> List<Text> {
+  all_blocks(Network.new(size, links)).map(block => "{block.connectivity}: {block.members}")
+}
+
+fn expect_models_blocks(size: Size, links: [(Int, Int)]) {
+  model = Model.new(size, links)
+  expected = model.blocks()
+  blocks = all_blocks(Network.new(size, links))
+  expect blocks.size == expected.size
+  expect Map.of(blocks, block => (set_of(block.members), Int(block.connectivity))) == expected
+
+  for at, block in blocks {
+    members = set_of(block.members)
+    if block.separator is some(separator) {
+      expect separator.size == block.connectivity and separator.is_sorted()
+      expect separator.all(node => block.members.has(node))
+      expect model.is_split(members - set_of(separator))
+    } else {
+      expect block.connectivity == max(block.members.size - 1, 0)
+    }
+
+    // A block's ancestors are all the other blocks that have its members.
+    around = expected.keys().filter(set => set != members and (set & members) == members)
+    expect block.depth == around.size
+    expect block.parent.map(parent => set_of(blocks[parent].members)) == around.min()
+    expect block.children.all(child => child > at and blocks[child].parent == at)
+    expect block.children.size == blocks.count(other => other.parent == at)
+    expect block.members.is_sorted()
+    expect block.children.map(child => blocks[child].members).is_sorted()
+  }
+}
+
+test "blocks overlap in their parent's separator" {
+  links = clique([0, 1, 2, 3]) + clique([2, 3, 4, 5])
+  expect outline(6, links) == ["2: [0, 1, 2, 3, 4, 5]", "3: [0, 1, 2, 3]", "3: [2, 3, 4, 5]"]
+}
+
+test "a tough group is found inside a side that's weaker than its parent" {
+  links = clique([0, 1, 2, 3]) + path([0, 4, 5, 6, 7, 1])
+  expect outline(8, links) == ["2: [0, 1, 2, 3, 4, 5, 6, 7]", "3: [0, 1, 2, 3]"]
+}
+
+test "a node with no links is only in the first block" {
+  expect outline(3, [(0, 2)]) == ["0: [0, 1, 2]", "1: [0, 2]"]
+}
+
+test "every network of up to five nodes has the model's blocks" {
+  for size in 0..=5 {
+    pairs = clique(List.filled_by(size, node => node))
+    for chosen in 0..1 << pairs.size {
+      var links = List<(Int, Int)>()
+      for bit, pair in pairs {
+        if (chosen & (1 << bit)) != 0 { links.push(pair) }
+      }
+
+      expect_models_blocks(size, links)
+    }
+  }
+}
+
+test "larger networks have the model's blocks" (seed: u32) {
+  var rng = random.new(seed)
+  size = rng.between(6, 12)
+  expect_models_blocks(size, any_links(edit rng, size))
+}
