@@ -2,7 +2,7 @@
 
 import ./connectivity { weakness }
 import ./network { Network }
-import ./splitting { sides }
+import ./splitting { split }
 
 // A group of nodes that can't be made larger without lowering its connectivity, or else the whole
 // network.
@@ -69,8 +69,8 @@ fn tougher_blocks(network: Network, parent: Block<Int>, edit positions: [Int]) -
       separator = measured.separator.map(nodes => picked(members, nodes))
       found.push(Block { members, connectivity: measured.connectivity, separator })
     } else if measured.separator is some(separator) {
-      // A side may be no tougher than the parent, and still have a tougher group inside it.
-      for part in sides(piece, separator) { pending.push(picked(members, part)) }
+      // A part may be no tougher than the parent, and still have a tougher group inside it.
+      for part in split(piece, separator, floor) { pending.push(picked(members, part)) }
     }
   }
 
