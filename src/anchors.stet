@@ -47,7 +47,7 @@ pub fn Anchors.next(edit self, order: [Int]) -> Int? {
 // every node. If they grew from one place, each fan in a ring would have to go all the way around.
 // Hubs tend to come first, since a search stops at an anchor and doesn't read its links.
 pub fn joining_order(network: Network) -> List<Int> {
-  var order = List.filled_by(network.size(), node => node)
+  var order = network.nodes()
   order.sort_by_int(node => {
     Int(splitmix.mix(u64(node) +% splitmix.increment) >> 32) / (network.neighbors[node].size + 1)
   })

@@ -25,7 +25,7 @@ pub fn all_blocks(network: Network) -> List<Block<Int>> {
   whole = weakness(network, 0)
   var blocks: List<Block<Int>> = [
     Block {
-      members: List.filled_by(network.size(), node => node),
+      members: network.nodes(),
       connectivity: whole.connectivity,
       separator: whole.separator,
     },

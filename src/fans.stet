@@ -33,10 +33,7 @@ const unreached = -1
 const spent = -2
 
 pub fn FanSearch.new(network: Network) -> FanSearch {
-  FanSearch {
-    feeder: List.filled_by(network.size(), node => node),
-    distance: List.filled(network.size(), unreached),
-  }
+  FanSearch { feeder: network.nodes(), distance: List.filled(network.size(), unreached) }
 }
 
 // Returns a fan of `wanted` paths. If there's none, it returns the widest fan and the bottleneck

@@ -23,6 +23,8 @@ pub fn Network.new(size: Size, links: [(Int, Int)]) -> Network {
 
 pub fn Network.size(self) -> Size { @neighbors.size }
 
+pub fn Network.nodes(self) -> List<Int> { List.filled_by(@size(), node => node) }
+
 pub fn Network.has_link(self, a: Int, b: Int) -> Bool { find_sorted(@neighbors[a], b) is not none }
 
 // Returns the network of just these members, which have to be in rising order. Its node i stands

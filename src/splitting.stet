@@ -3,6 +3,8 @@
 // Such a group can't be split by a separator of at most `floor` nodes, so it lies within one side
 // of it, together with the separator.
 
+import ./anchors { Anchors, joining_order }
+import ./fans { FanSearch }
 import ./network { Network }
 
 // Given a separator of at most `floor` nodes, returns smaller parts of the network, each in rising
@@ -10,13 +12,15 @@ import ./network { Network }
 pub fn split(network: Network, separator: [Int], floor: Size) -> List<List<Int>> {
   kept = well_linked(network, floor)
   if kept.size < network.size() { return [kept] }
-  sides(network, separator)
+
+  parts = shed_fringe(network, floor)
+  if parts.is_empty() { sides(network, separator) } else { parts }
 }
 
 // Drops each node that has at most `floor` neighbors, until there are none, and returns the rest in
 // rising order.
 fn well_linked(network: Network, floor: Size) -> List<Int> {
-  nodes = List.filled_by(network.size(), node => node)
+  nodes = network.nodes()
   var links_left = network.neighbors.map(row => Int(row.size))
   var dropped = nodes.filter(node => links_left[node] <= floor)
   while dropped.pop() is some(node) {
@@ -27,6 +31,44 @@ fn well_linked(network: Network, floor: Size) -> List<Int> {
   }
 
   nodes.filter(node => links_left[node] > floor)
+}
+
+// Cuts off many sides in one pass, since a large network can have thousands of small groups that
+// hang on a few nodes each. Returns those with their separators, and then what's left. If it finds
+// nothing to cut off, it returns no parts.
+//
+// It misses a separator that has one of the first few anchors on each side. Those sides are likely
+// to be large, so splitting at one separator is then good progress.
+fn shed_fringe(network: Network, floor: Size) -> List<List<Int>> {
+  width = floor + 1
+  order = joining_order(network)
+  var search = FanSearch.new(network), anchors = Anchors.new(network)
+  for node in order.first_items(width) { anchors.add(network, node, width) }
+
+  var is_shed = List.filled(network.size(), false), parts = List<List<Int>>()
+  while anchors.next(order) is some(node) {
+    is_held = network.neighbors[node].count(neighbor => anchors.is_anchor[neighbor]) >= width
+    if not is_held
+        and search.find(network, node, anchors.is_anchor, width).bottleneck is some(cut) {
+      for lost in cut.side { is_shed[lost] = true }
+
+      // Searches stop at anchors, so this keeps the later ones out of this side.
+      part = (cut.side + cut.separator).sorted()
+      for member in part {
+        if not anchors.is_anchor[member] { anchors.add(network, member, width) }
+      }
+
+      parts.push(part)
+    } else {
+      anchors.add(network, node, width)
+    }
+  }
+
+  if not parts.is_empty() {
+    parts.push(network.nodes().filter(node => not is_shed[node]))
+  }
+
+  parts
 }
 
 // Returns each side that's left when a separator is removed, together with the separator, in rising
