@@ -1,38 +1,81 @@
 // An undirected graph whose nodes are numbered from 0.
 
-// Each node's neighbors are in rising order, and no node is its own neighbor.
 pub type Network { pub readonly neighbors: List<List<Int>> }
+  claim every row in @neighbors { is_rising(row) }
+  // A link joins two different nodes, and both of them list it.
+  claim every a, row in @neighbors {
+    every b in row { 0 <= b < @neighbors.size and b != a and @neighbors[b].has(a) }
+  }
+
+pub spec fn is_rising(nodes: [Int]) -> Bool {
+  every j in 0..nodes.size {
+    every i in 0..j { nodes[i] < nodes[j] }
+  }
+}
 
 // A link's direction doesn't matter. Repeats, and links from a node to itself, are dropped, since
 // they can't hold anything together.
 pub fn Network.new(size: Size, links: [(Int, Int)]) -> Network {
+  claim result.size() == size
+  claim every a in 0..size {
+    every b: Int { result.neighbors[a].has(b) == is_listed(links, a, b) }
+  }
+
   var neighbors = List.filled(size, List<Int>())
-  for (a, b) in links {
+  for at, (a, b) in links {
+    invariant neighbors.size == size
+    invariant every x in 0..size {
+      every y: Int { neighbors[x].has(y) == is_listed(links[..at], x, y) }
+    }
+
+    invariant every row in neighbors {
+      every node in row { 0 <= node < size }
+    }
+
     if a == b { continue }
     neighbors[a].push(b)
     neighbors[b].push(a)
   }
 
-  for edit row in neighbors {
-    row.sort()
-    row.dedup()
-  }
-
+  for edit row in neighbors { sort_without_repeats(edit row) }
   Network { neighbors }
+}
+
+pub spec fn is_listed<Node: Exact>(links: [(Node, Node)], a: Node, b: Node) -> Bool {
+  a != b and (links.has((a, b)) or links.has((b, a)))
+}
+
+fn sort_without_repeats(edit nodes: List<Int>) {
+  claim is_rising(nodes)
+  claim every node: Int { nodes.has(node) == (old nodes).has(node) }
+
+  nodes.sort()
+  nodes.dedup()
 }
 
 pub fn Network.size(self) -> Size { @neighbors.size }
 
 pub fn Network.nodes(self) -> List<Int> { List.filled_by(@size(), node => node) }
 
-pub fn Network.has_link(self, a: Int, b: Int) -> Bool { find_sorted(@neighbors[a], b) is not none }
+pub fn Network.has_link(self, a: Int, b: Int) -> Bool {
+  claim 0 <= a < @size() and result == @neighbors[a].has(b)
 
-// Returns the network of just these members, which have to be in rising order. Its node i stands
+  has_sorted(@neighbors[a], b)
+}
+
+// Returns the network of just these members. Its node i stands
 // for members[i].
 //
 // `positions` is scratch space with an item for each node of self. Callers reuse it, so that a
 // small part of a large network is cheap to take. What it held before doesn't matter.
 pub fn Network.among(self, members: [Int], edit positions: [Int]) -> Network {
+  require every i in 1..members.size { members[i - 1] < members[i] }
+  claim is_rising(members) and result.size() == members.size
+  claim every member in members { 0 <= member < @size() }
+  claim every i, a in members {
+    every j, b in members { result.neighbors[i].has(j) == @neighbors[a].has(b) }
+  }
+
   for position, member in members { positions[member] = position }
 
   Network {
@@ -42,12 +85,19 @@ pub fn Network.among(self, members: [Int], edit positions: [Int]) -> Network {
 
 // Returns where in `members` the nodes of `row` are, leaving out those that aren't there.
 fn positions_among(row: [Int], members: [Int], positions: [Int]) -> List<Int> {
+  proved require is_rising(row), is_rising(members)
+  proved require every at, member in members { positions.get(member) == at }
+  claim is_rising(result)
+  claim every at: Int {
+    result.has(at) == (0 <= at < members.size and row.has(members[at]))
+  }
+
   var found = List<Int>()
 
   // A hub can be in as many small groups as it has links, so its row mustn't be read for each one.
   if row.size / 16 > members.size {
     for position, member in members {
-      if find_sorted(row, member) is not none { found.push(position) }
+      if has_sorted(row, member) { found.push(position) }
     }
   } else {
     found.reserve_exact(min(row.size, members.size))
@@ -59,7 +109,9 @@ fn positions_among(row: [Int], members: [Int], positions: [Int]) -> List<Int> {
   found
 }
 
-fn find_sorted(nodes: [Int], wanted: Int) -> Int? {
-  at = nodes.partition_point(node => node < wanted)
-  if nodes.get(at) == wanted { at } else { none }
+fn has_sorted(nodes: [Int], wanted: Int) -> Bool {
+  proved require is_rising(nodes)
+  claim result == nodes.has(wanted)
+
+  nodes.get(nodes.partition_point(node => node < wanted)) == wanted
 }
