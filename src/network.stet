@@ -57,6 +57,16 @@ pub fn Network.size(self) -> Size { @neighbors.size }
 
 pub fn Network.nodes(self) -> List<Int> { List.filled_by(@size(), node => node) }
 
+// Returns a flag for each node of the network, which says whether it's one of these.
+pub fn Network.flags(self, nodes: [Int]) -> List<Bool> {
+  claim every node in nodes { 0 <= node < @size() }
+  claim result.size == @size() and every node, flag in result { flag == nodes.has(node) }
+
+  var flags = List.filled(@size(), false)
+  for node in nodes { flags[node] = true }
+  flags
+}
+
 pub fn Network.has_link(self, a: Int, b: Int) -> Bool {
   claim 0 <= a < @size() and result == @neighbors[a].has(b)
 

@@ -74,8 +74,7 @@ fn shed_fringe(network: Network, floor: Size) -> List<List<Int>> {
 // Returns each side that's left when a separator is removed, together with the separator, in rising
 // order.
 fn sides(network: Network, separator: [Int]) -> List<List<Int>> {
-  var is_placed = List.filled(network.size(), false), parts = List<List<Int>>()
-  for node in separator { is_placed[node] = true }
+  var is_placed = network.flags(separator), parts = List<List<Int>>()
   for start in 0..network.size() {
     if is_placed[start] { continue }
     parts.push((spread(network, start, edit is_placed) + separator).sorted())
