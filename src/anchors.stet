@@ -11,16 +11,28 @@ pub type Anchors {
   links: List<Int>,
   // Nodes that have so many links to anchors that they need no search.
   ready: List<Int> = [],
-  // How much of the joining order has been offered.
-  offered: Size = 0,
+  pub readonly order: List<Int>,
+  // How much of the order has joined.
+  joined: Size = 0,
 }
+  // The order leaves nobody out.
+  claim @joined <= @order.size
+    and every node, flag in @is_anchor { flag or @order[@joined..].has(node) }
 
 pub fn Anchors.new(network: Network) -> Anchors {
-  Anchors { is_anchor: List.filled(network.size(), false), links: List.filled(network.size(), 0) }
+  claim result.is_anchor.size == network.size() and not result.is_anchor.has(true)
+
+  Anchors {
+    is_anchor: List.filled(network.size(), false),
+    links: List.filled(network.size(), 0),
+    order: joining_order(network),
+  }
 }
 
 // `width` is how many paths a node needs in order to join.
 pub fn Anchors.add(edit self, network: Network, node: Int, width: Size) {
+  claim 0 <= node < @is_anchor.size and @is_anchor == (old @is_anchor).with_item_at(node, true)
+
   @is_anchor[node] = true
   for neighbor in network.neighbors[node] {
     @links[neighbor] += 1
@@ -28,16 +40,18 @@ pub fn Anchors.add(edit self, network: Network, node: Int, width: Size) {
   }
 }
 
-// Returns the node that should join next, or none if they all have. `order` has to be the same in
-// each call.
-pub fn Anchors.next(edit self, order: [Int]) -> Int? {
+// Returns the node that should join next, or none if they all have.
+pub fn Anchors.next(edit self) -> Int? {
+  claim @is_anchor == old @is_anchor
+  claim if result is none { not @is_anchor.has(false) }
+
   while @ready.pop() is some(node) {
     if not @is_anchor[node] { return node }
   }
 
-  while order.get(@offered) is some(node) {
+  while @order.get(@joined) is some(node) {
     if not @is_anchor[node] { return node }
-    @offered += 1
+    @joined += 1
   }
 
   none
@@ -46,7 +60,9 @@ pub fn Anchors.next(edit self, order: [Int]) -> Int? {
 // Shuffles the nodes, the same way each time. That scatters the anchors, so that some are soon near
 // every node. If they grew from one place, each fan in a ring would have to go all the way around.
 // Hubs tend to come first, since a search stops at an anchor and doesn't read its links.
-pub fn joining_order(network: Network) -> List<Int> {
+fn joining_order(network: Network) -> List<Int> {
+  claim is_permutation(result, network.nodes())
+
   var order = network.nodes()
   order.sort_by_int(node => {
     Int(splitmix.mix(u64(node) +% splitmix.increment) >> 32) / (network.neighbors[node].size + 1)

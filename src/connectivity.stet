@@ -5,9 +5,11 @@
 // become anchors. Then each other node joins them, by a fan to the anchors that's too wide for such
 // a separator to block. Whenever a fan is too narrow, its bottleneck is a better separator.
 
-import ./anchors { Anchors, joining_order }
-import ./divisions { is_complete, is_separator }
-import ./evidence { is_real_cut }
+part proofs/connectivity
+
+import ./anchors { Anchors }
+import ./divisions { is_complete, is_separator, is_tied, stay_together, stays_with, withstands }
+import ./evidence { has_direct_fan, is_real_cut, is_real_fan }
 import ./fans { Cut, FanSearch }
 import ./network { Network }
 
@@ -17,6 +19,7 @@ pub data Weakness { connectivity: Size, separator: List<Int>? }
 // Returns the network's connectivity, and a separator of that size. But a separator with at most
 // `floor` nodes ends the search, so a connectivity that's no more than that may be too high.
 pub fn weakness(network: Network, floor: Int) -> Weakness {
+  claim result.connectivity <= floor or withstands(network, result.connectivity)
   claim match result.separator {
     some(nodes) => nodes.size == result.connectivity and is_separator(network, nodes)
     none => result.connectivity == max(network.size() - 1, 0) and is_complete(network)
@@ -39,15 +42,30 @@ pub fn weakness(network: Network, floor: Int) -> Weakness {
 
 // Replaces a cut with one whose separator is smallest, or has at most `floor` nodes.
 fn shrink(network: Network, edit best: Cut, floor: Int) {
-  var search = FanSearch.new(network), anchors = Anchors.new(network)
-  order = joining_order(network)
-  seeds = order[..best.separator.size]
+  claim best.separator.size <= floor or withstands(network, best.separator.size)
+
+  var scratch = Scratch { search: FanSearch.new(network), owner: List.filled(network.size(), 0) }
+  var anchors = Anchors.new(network)
+  seeds = copy anchors.order[..best.separator.size]
   for index, seed in seeds {
+    invariant anchors.is_anchor.size == network.size()
+    invariant every node, flag in anchors.is_anchor {
+      if flag { seeds[..index].has(node) }
+    }
+
+    invariant stay_together(network, anchors.is_anchor, best.separator.size)
+
     // Only a separator with the seed in it can keep the seed from its neighbors, so a fan to those
     // is as good as paths to the seed itself.
     var is_near = network.flags(network.neighbors[seed])
-    for other in seeds[..index] {
-      if not is_near[other] { tie(network, other, is_near, edit search, edit best) }
+    for at, other in seeds[..index] {
+      invariant is_near.size == network.size()
+      invariant every i in 0..at { is_near.get(seeds[i]) == true }
+      invariant stay_together(network, anchors.is_anchor, best.separator.size)
+      invariant stays_with(network, seed, is_near, best.separator.size)
+
+      if is_near[other] { continue }
+      tie(network, other, is_near, edit scratch, edit best)
       if best.separator.size <= floor { return }
       is_near[other] = true
     }
@@ -55,30 +73,31 @@ fn shrink(network: Network, edit best: Cut, floor: Int) {
     anchors.add(network, seed, best.separator.size)
   }
 
-  while anchors.next(order) is some(node) {
-    tie(network, node, anchors.is_anchor, edit search, edit best)
+  while anchors.next() is some(node) {
+    invariant anchors.is_anchor.size == network.size()
+    invariant stay_together(network, anchors.is_anchor, best.separator.size)
+
+    tie(network, node, anchors.is_anchor, edit scratch, edit best)
     if best.separator.size <= floor { return }
     anchors.add(network, node, best.separator.size)
   }
 }
 
+data Scratch { search: FanSearch, owner: List<Int> }
+
 // Makes the best cut so small that no smaller one can cut the node off from all the targets.
-fn tie(network: Network, node: Int, is_target: [Bool], edit search: FanSearch, edit best: Cut) {
-  if network.neighbors[node].count(neighbor => is_target[neighbor]) >= best.separator.size {
-    return
-  }
+fn tie(network: Network, node: Int, is_target: [Bool], edit scratch: Scratch, edit best: Cut) {
+  claim best.separator.size <= old best.separator.size
+  claim is_tied(network, node, is_target, best.separator.size)
 
-  fan = search.find(network, node, is_target, best.separator.size)
-  if fan.bottleneck is some(cut) { best = cut }
-}
+  width = best.separator.size
+  if has_direct_fan(network, node, is_target, width) { return }
 
-proof fn full_rows_are_complete(network: Network) {
-  require every row in network.neighbors { row.size >= network.size() - 1 }
-  claim is_complete(network)
-
-  prove every a, row in network.neighbors {
-    every b in 0..network.size() { a == b or row.has(b) }
-  } by {
-    pigeonhole_in_range(row + [a], node => node, 0, network.size())
+  fan = scratch.search.find(network, node, is_target, width)
+  if fan.bottleneck is some(cut) and cut.separator.size < width { best = cut }
+  is_proof = fan.paths.size == best.separator.size
+    and is_real_fan(network, node, is_target, fan.paths, edit scratch.owner)
+  if not is_proof {
+    panic("a fan is always as wide as was wanted, or as its bottleneck")
   }
 }

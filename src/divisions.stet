@@ -34,3 +34,43 @@ pub spec fn is_complete(network: Network) -> Bool {
     every b in 0..network.size() { a == b or row.has(b) }
   }
 }
+
+// Removing fewer than `k` nodes never splits the network.
+pub spec fn withstands(network: Network, k: Int) -> Bool {
+  every division: Division<Int> { division.removed.size >= k or not splits(network, division) }
+}
+
+pub spec fn is_threat(network: Network, division: Division<Int>, k: Int) -> Bool {
+  division.removed.size < k and is_clean(network, division)
+}
+
+// Removing fewer than `k` other nodes always leaves this one on the same side as some target.
+pub spec fn is_tied(network: Network, node: Int, is_target: [Bool], k: Int) -> Bool {
+  every division: Division<Int> {
+    if is_threat(network, division, k) and not division.removed.has(node) {
+      any target, flag in is_target {
+        flag and not division.removed.has(target) and not division.parts(node, target)
+      }
+    }
+  }
+}
+
+// Removing fewer than `k` nodes never parts this one from a flagged one.
+pub spec fn stays_with(network: Network, node: Int, flags: [Bool], k: Int) -> Bool {
+  every division: Division<Int> {
+    if is_threat(network, division, k) {
+      every other, flag in flags { not (flag and division.parts(node, other)) }
+    }
+  }
+}
+
+// Removing fewer than `k` nodes never parts two flagged ones.
+pub spec fn stay_together(network: Network, flags: [Bool], k: Int) -> Bool {
+  every division: Division<Int> {
+    if is_threat(network, division, k) {
+      every a, has_a in flags {
+        every b, has_b in flags { not (has_a and has_b and division.parts(a, b)) }
+      }
+    }
+  }
+}

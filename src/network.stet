@@ -68,9 +68,13 @@ pub fn Network.flags(self, nodes: [Int]) -> List<Bool> {
 }
 
 pub fn Network.has_link(self, a: Int, b: Int) -> Bool {
-  claim 0 <= a < @size() and result == @neighbors[a].has(b)
+  claim result == @is_linked(a, b)
 
   has_sorted(@neighbors[a], b)
+}
+
+pub spec fn Network.is_linked(self, a: Int, b: Int) -> Bool {
+  0 <= a < @size() and @neighbors[a].has(b)
 }
 
 // Returns the network of just these members. Its node i stands

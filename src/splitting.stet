@@ -3,7 +3,8 @@
 // Such a group can't be split by a separator of at most `floor` nodes, so it lies within one side
 // of it, together with the separator.
 
-import ./anchors { Anchors, joining_order }
+import ./anchors { Anchors }
+import ./evidence { has_direct_fan }
 import ./fans { FanSearch }
 import ./network { Network }
 
@@ -41,13 +42,12 @@ fn well_linked(network: Network, floor: Size) -> List<Int> {
 // to be large, so splitting at one separator is then good progress.
 fn shed_fringe(network: Network, floor: Size) -> List<List<Int>> {
   width = floor + 1
-  order = joining_order(network)
   var search = FanSearch.new(network), anchors = Anchors.new(network)
-  for node in order.first_items(width) { anchors.add(network, node, width) }
+  for node in copy anchors.order.first_items(width) { anchors.add(network, node, width) }
 
   var is_shed = List.filled(network.size(), false), parts = List<List<Int>>()
-  while anchors.next(order) is some(node) {
-    is_held = network.neighbors[node].count(neighbor => anchors.is_anchor[neighbor]) >= width
+  while anchors.next() is some(node) {
+    is_held = has_direct_fan(network, node, anchors.is_anchor, width)
     if not is_held
         and search.find(network, node, anchors.is_anchor, width).bottleneck is some(cut) {
       for lost in cut.side { is_shed[lost] = true }

@@ -15,7 +15,7 @@ test "many small groups are cut off in one pass" {
   network = Network.new(61, blades.flat_map(blade => clique(blade)))
 
   // The blades that have the first two anchors are left together, as the last part.
-  first_anchors = joining_order(network)[..2].filter(node => node != 0)
+  first_anchors = Anchors.new(network).order[..2].filter(node => node != 0)
   left = Set.of(blades.filter(blade => blade.any(node => first_anchors.has(node))).flatten())
   parts = shed_fringe(network, 1)
   expect parts[parts.size - 1] == left.keys().sorted()
