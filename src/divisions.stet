@@ -5,7 +5,7 @@ import ./network { Network }
 // An attempt to split a network: some nodes are removed, and the others are either in `side` or
 // not. A network falls apart exactly if this can be done with nodes on both sides and no link
 // across.
-pub spec data Division<Node: Exact> { removed: List<Node>, side: List<Node> }
+pub spec data Division<Node: Key + Copy> { removed: List<Node>, side: List<Node> }
 
 pub spec fn Division.parts(self, a: Node, b: Node) -> Bool {
   not @removed.has(a) and not @removed.has(b) and @side.has(a) != @side.has(b)

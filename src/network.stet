@@ -77,6 +77,18 @@ pub spec fn Network.is_linked(self, a: Int, b: Int) -> Bool {
   0 <= a < @size() and @neighbors[a].has(b)
 }
 
+pub spec fn Network.links(self) -> List<(Int, Int)> {
+  opaque
+
+  claim every link in result { 0 <= link.0 < @size() and 0 <= link.1 < @size() }
+
+  claim every a: Int {
+    every b: Int { is_listed(result, a, b) == @is_linked(a, b) }
+  }
+
+  range_list(0, @size()).flat_map(a => @neighbors[a].map(b => (a, b)))
+}
+
 // Returns the network of just these members. Its node i stands
 // for members[i].
 //

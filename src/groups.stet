@@ -1,0 +1,64 @@
+// The words that the package's promises are made in. They're about a list of links, with nodes of
+// any type, and only claims use them.
+
+import ./divisions { Division }
+import ./network { is_listed }
+
+// The division leaves members on both sides, and no link from one side to the other.
+pub spec fn divides<Node: Key + Copy>(
+  links: [(Node, Node)],
+  members: [Node],
+  division: Division<Node>,
+) -> Bool {
+  (any a in members {
+    any b in members { division.parts(a, b) }
+  })
+    and every a in members {
+      every b in members { not (is_listed(links, a, b) and division.parts(a, b)) }
+    }
+}
+
+// The members stay connected after any fewer than `k` nodes are removed.
+pub spec fn stays_connected<Node: Key + Copy>(
+  links: [(Node, Node)],
+  members: [Node],
+  k: Int,
+) -> Bool {
+  every division: Division<Node> {
+    division.removed.size >= k or not divides(links, members, division)
+  }
+}
+
+// The separator is made of members, and the others fall apart without it.
+pub spec fn is_split_by<Node: Key + Copy>(
+  links: [(Node, Node)],
+  members: [Node],
+  separator: [Node],
+) -> Bool {
+  is_within(separator, members) and any division: Division<Node> {
+    division.removed == separator and divides(links, members, division)
+  }
+}
+
+pub spec fn are_all_linked<Node: Key + Copy>(links: [(Node, Node)], members: [Node]) -> Bool {
+  every a in members {
+    every b in members { a == b or is_listed(links, a, b) }
+  }
+}
+
+pub spec fn is_within<Node: Key + Copy>(inner: [Node], outer: [Node]) -> Bool {
+  every node in inner { outer.has(node) }
+}
+
+// `k` is exactly the members' connectivity, and the separator is a smallest one.
+pub spec fn is_measured<Node: Key + Copy>(
+  links: [(Node, Node)],
+  members: [Node],
+  k: Int,
+  separator: List<Node>?,
+) -> Bool {
+  members.all_distinct(node => node) and stays_connected(links, members, k) and match separator {
+    some(nodes) => nodes.size == k and is_split_by(links, members, nodes)
+    none => k == max(members.size - 1, 0) and are_all_linked(links, members)
+  }
+}

@@ -1,0 +1,168 @@
+// Carries facts between a network of numbered nodes and the links that it stands for. That's needed
+// twice: a piece's nodes stand for the whole network's, and those stand for the caller's.
+
+import ./divisions { Division, is_complete, is_separator, splits, withstands }
+import ./groups { are_all_linked, divides, is_measured, is_split_by, is_within, stays_connected }
+import ./network { Network, is_listed }
+
+pub fn renamed<Node: Key + Copy>(nodes: [Int], names: [Node]) -> List<Node> {
+  claim is_renaming(nodes, names, result)
+
+  nodes.map(node => names[node])
+}
+
+pub spec fn is_renaming<Node: Key + Copy>(nodes: [Int], names: [Node], named: [Node]) -> Bool {
+  named.size == nodes.size
+    and every at, node in nodes { 0 <= node < names.size and named[at] == names[node] }
+}
+
+// Node i of the network is names[i], and it has just the listed links among those.
+pub spec fn stands_for<Node: Key + Copy>(
+  network: Network,
+  names: [Node],
+  links: [(Node, Node)],
+) -> Bool {
+  network.size() == names.size and names.all_distinct(name => name) and every i, a in names {
+    every j, b in names { network.is_linked(i, j) == is_listed(links, a, b) }
+  }
+}
+
+spec fn numbered<Node: Key + Copy>(named: [Node], names: [Node]) -> List<Int> {
+  claim result.size == named.size
+  claim if names.all_distinct(name => name) {
+    every at, name in names { result.has(at) == named.has(name) }
+  }
+
+  named.map(name => names.find(name) else -1)
+}
+
+spec fn named_division<Node: Key + Copy>(division: Division<Int>, names: [Node]) -> Division<Node> {
+  Division {
+    removed: division.removed.filter(node => 0 <= node < names.size).map(node => names[node]),
+    side: division.side.filter(node => 0 <= node < names.size).map(node => names[node]),
+  }
+}
+
+// Both divisions treat each node alike.
+spec fn agree<Node: Key + Copy>(
+  inner: Division<Int>,
+  outer: Division<Node>,
+  names: [Node],
+) -> Bool {
+  every at, name in names {
+    inner.removed.has(at) == outer.removed.has(name) and inner.side.has(at) == outer.side.has(name)
+  }
+}
+
+proof fn divides_alike<Node: Key + Copy>(
+  network: Network,
+  names: [Node],
+  links: [(Node, Node)],
+  nodes: [Int],
+  named: [Node],
+  inner: Division<Int>,
+  outer: Division<Node>,
+) {
+  require stands_for(network, names, links),
+    is_renaming(nodes, names, named),
+    agree(inner, outer, names)
+  claim divides(network.links(), nodes, inner) == divides(links, named, outer)
+}
+
+pub proof fn connected_alike<Node: Key + Copy>(
+  network: Network,
+  names: [Node],
+  links: [(Node, Node)],
+  nodes: [Int],
+  named: [Node],
+  k: Int,
+) {
+  require stands_for(network, names, links), is_renaming(nodes, names, named)
+  claim stays_connected(network.links(), nodes, k) == stays_connected(links, named, k)
+
+  if stays_connected(network.links(), nodes, k) {
+    prove every outer: Division<Node> {
+      outer.removed.size >= k or not divides(links, named, outer)
+    } by {
+      inner = Division {
+        removed: numbered(outer.removed, names),
+        side: numbered(outer.side, names),
+      }
+
+      divides_alike(network, names, links, nodes, named, inner, outer)
+    }
+  }
+
+  if stays_connected(links, named, k) {
+    prove every inner: Division<Int> {
+      inner.removed.size >= k or not divides(network.links(), nodes, inner)
+    } by {
+      divides_alike(network, names, links, nodes, named, inner, named_division(inner, names))
+    }
+  }
+}
+
+pub proof fn measured_alike<Node: Key + Copy>(
+  network: Network,
+  names: [Node],
+  links: [(Node, Node)],
+  nodes: [Int],
+  named: [Node],
+  k: Int,
+  separator: List<Int>?,
+  named_separator: List<Node>?,
+) {
+  require stands_for(network, names, links), is_renaming(nodes, names, named)
+  require match separator {
+    some(cut) => named_separator is some(named_cut) and is_renaming(cut, names, named_cut)
+    none => named_separator is none
+  }
+
+  require is_measured(network.links(), nodes, k, separator)
+  claim is_measured(links, named, k, named_separator)
+
+  connected_alike(network, names, links, nodes, named, k)
+  if separator is some(cut) and named_separator is some(named_cut) {
+    prove is_within(named_cut, named)
+    prove every inner: Division<Int> {
+      if inner.removed == cut and divides(network.links(), nodes, inner) {
+        is_split_by(links, named, named_cut)
+      }
+    } by {
+      outer = Division { removed: named_cut, side: named_division(inner, names).side }
+      divides_alike(network, names, links, nodes, named, inner, outer)
+    }
+  }
+}
+
+// Restates what's known of a whole network as a fact about the group of all its nodes.
+pub proof fn whole_is_measured(network: Network, k: Int, separator: List<Int>?) {
+  require withstands(network, k)
+  require match separator {
+    some(nodes) => nodes.size == k and is_separator(network, nodes)
+    none => k == max(network.size() - 1, 0) and is_complete(network)
+  }
+
+  claim is_measured(network.links(), range_list(0, network.size()), k, separator)
+
+  nodes = range_list(0, network.size())
+  prove every node in 0..network.size() { nodes[node] == node and nodes.has(node) }
+  prove every division: Division<Int> {
+    splits(network, division) == divides(network.links(), nodes, division)
+  } by {
+    splits_is_divides(network, nodes, division)
+  }
+}
+
+proof fn splits_is_divides(network: Network, nodes: [Int], division: Division<Int>) {
+  require nodes.size == network.size(), every node in 0..network.size() { nodes[node] == node }
+  claim splits(network, division) == divides(network.links(), nodes, division)
+
+  if divides(network.links(), nodes, division) {
+    prove every a, row in network.neighbors {
+      every b in row {
+        is_listed(network.links(), nodes[a], nodes[b]) and not division.parts(a, b)
+      }
+    }
+  }
+}
