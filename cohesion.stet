@@ -6,8 +6,9 @@
 
 pub module
 
-import ./src/blocks { all_blocks }
-import ./src/network { Network }
+import ./src/blocks { all_blocks, are_nested }
+import ./src/levels { are_highest, highest }
+import ./src/numbering { Numbered, are_the_nodes, blocks_alike, named, nested_alike, number_nodes }
 
 pub type Block<Node> = blocks.Block<Node>
 
@@ -28,34 +29,24 @@ pub fn find_blocks<Node: Key + Copy + Owned>(
   links: [(Node, Node)],
   nodes: [Node] = [],
 ) -> Hierarchy<Node> {
-  var numbers = Map<Node, Bool>()
-  for node in nodes { numbers[node] = true }
-  numbered = links.map(
-    ((a, b)) => (numbers.position_or_insert(a, true), numbers.position_or_insert(b, true))
-  )
-  names = numbers.keys()
+  // The first block is the whole network.
+  claim result.blocks.size > 0 and are_the_nodes(result.blocks[0].members, links, nodes)
 
-  found = all_blocks(Network.new(names.size, numbered))
+  // Each block's connectivity is exact, and its separator really splits it.
+  claim every block in result.blocks { block.is_right(links) }
+  claim are_nested(result.blocks)
+  claim are_highest(result.levels, result.blocks, result.blocks.map(block => block.connectivity))
+  claim are_highest(result.depths, result.blocks, result.blocks.map(block => block.depth))
+
+  Numbered { network, names } = number_nodes(links, nodes)
+  numbered = all_blocks(network)
+  found = numbered.map(block => named(block, names))
+  prove found[0].members == names
+  proof blocks_alike(network, names, links, numbered, found)
+  proof nested_alike(numbered, names, found)
   Hierarchy {
-    blocks: found.map(block => named(block, names)),
-    levels: by_name(blocks.highest(found, names.size, block => block.connectivity), names),
-    depths: by_name(blocks.highest(found, names.size, block => block.depth), names),
+    levels: highest(found, found.map(block => block.connectivity)),
+    depths: highest(found, found.map(block => block.depth)),
+    blocks: found,
   }
-}
-
-fn named<Node: Copy>(block: Block<Int>, names: [Node]) -> Block<Node> {
-  Block {
-    members: block.members.map(node => names[node]),
-    connectivity: block.connectivity,
-    separator: block.separator.map(nodes => nodes.map(node => names[node])),
-    parent: block.parent,
-    children: block.children,
-    depth: block.depth,
-  }
-}
-
-fn by_name<Node: Key + Copy>(values: [Size], names: [Node]) -> Map<Node, Size> {
-  var map = Map<Node, Size>()
-  for node, name in names { map[name] = values[node] }
-  map
 }

@@ -106,17 +106,6 @@ spec fn Block.is_like<Node: Key + Copy>(self, other: Block<Node>) -> Bool {
     and @separator == other.separator
 }
 
-// Returns for each node the highest score of any block that has it.
-pub fn highest(blocks: [Block<Int>], size: Size, score: fn(Block<Int>) -> Size) -> List<Size> {
-  var best = List.filled(size, Size(0))
-  for block in blocks {
-    value = score(block)
-    for node in block.members { best[node] = max(best[node], value) }
-  }
-
-  best
-}
-
 // Returns the largest groups in a block that are tougher than it is, sorted by their members.
 fn tougher_blocks(network: Network, parent: Block<Int>, edit positions: [Int]) -> List<Block<Int>> {
   claim every block in result { block.is_right(network.links()) }

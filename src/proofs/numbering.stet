@@ -1,0 +1,49 @@
+part of numbering
+
+proof fn numbering_keeps_links<Node: Key + Copy>(
+  links: [(Node, Node)],
+  names: [Node],
+  pairs: [(Int, Int)],
+) {
+  require are_numbered(links, names, pairs), names.all_distinct(name => name)
+  claim every i, a in names {
+    every j, b in names { is_listed(pairs, i, j) == is_listed(links, a, b) }
+  }
+}
+
+pub proof fn blocks_alike<Node: Key + Copy>(
+  network: Network,
+  names: [Node],
+  links: [(Node, Node)],
+  numbered: [Block<Int>],
+  found: [Block<Node>],
+) {
+  require stands_for(network, names, links), found.size == numbered.size
+  require every at, block in numbered { is_named(block, names, found[at]) }
+  require every block in numbered { block.is_right(network.links()) }
+  claim every block in found { block.is_right(links) }
+
+  prove every at, block in numbered { found[at].is_right(links) } by {
+    measured_alike(
+      network,
+      names,
+      links,
+      block.members,
+      found[at].members,
+      block.connectivity,
+      block.separator,
+      found[at].separator,
+    )
+  }
+}
+
+pub proof fn nested_alike<Node: Key + Copy>(
+  numbered: [Block<Int>],
+  names: [Node],
+  found: [Block<Node>],
+) {
+  require found.size == numbered.size,
+    every at, block in numbered { is_named(block, names, found[at]) }
+  require are_nested(numbered)
+  claim are_nested(found)
+}
