@@ -5,6 +5,7 @@ part proofs/evidence
 
 import ./divisions { Division, is_clean, is_separator, is_threat, is_tied, splits }
 import ./fans { Cut }
+import ./groups { one_is_left }
 import ./network { Network }
 
 // Whether the cut's separator really keeps its side from some other node.

@@ -62,3 +62,50 @@ pub spec fn is_measured<Node: Key + Copy>(
     none => k == max(members.size - 1, 0) and are_all_linked(links, members)
   }
 }
+
+// Any nodes at all, with a guess at their connectivity.
+pub spec data Group<Node: Key + Copy> { members: List<Node>, k: Int }
+
+// The group has more than k members, and stays connected after any fewer than k are removed. Also,
+// k is above the floor.
+pub spec fn Group.is_above(self, links: [(Node, Node)], floor: Int) -> Bool {
+  0 <= floor < @k < @members.size
+    and @members.all_distinct(node => node)
+    and stays_connected(links, @members, @k)
+}
+
+pub spec fn Group.is_in_one_of(self, parts: [List<Node>]) -> Bool {
+  any part in parts { is_within(@members, part) }
+}
+
+// Otherwise, removing its neighbors would cut it off.
+pub proof fn member_has_k_neighbors<Node: Key + Copy>(
+  links: [(Node, Node)],
+  group: Group<Node>,
+  member: Node,
+) {
+  require group.is_above(links, 0), group.members.has(member)
+  claim group.members.count(other => is_listed(links, member, other)) >= group.k
+
+  near = group.members.filter(other => is_listed(links, member, other))
+  if near.size < group.k {
+    one_is_left(group.members, near + [member])
+    prove divides(links, group.members, Division { removed: near, side: [member] })
+  }
+}
+
+pub proof fn members_are_linked<Node: Key + Copy>(links: [(Node, Node)], group: Group<Node>) {
+  require group.is_above(links, 0)
+  claim every member in group.members {
+    any other in group.members { is_listed(links, member, other) }
+  } by {
+    member_has_k_neighbors(links, group, member)
+  }
+}
+
+pub proof fn one_is_left<Item: Exact>(items: [Item], removed: [Item]) {
+  require items.all_distinct(item => item), removed.size < items.size
+  claim any item in items { not removed.has(item) }
+
+  if items.all(item => removed.has(item)) { pigeonhole(items, item => item, removed) }
+}

@@ -135,8 +135,11 @@ fn positions_among(row: [Int], members: [Int], positions: [Int]) -> List<Int> {
   found
 }
 
-fn has_sorted(nodes: [Int], wanted: Int) -> Bool {
-  proved require is_rising(nodes)
+pub fn has_sorted(nodes: [Int], wanted: Int) -> Bool {
+  proved require every j in 0..nodes.size {
+    every i in 0..j { nodes[i] <= nodes[j] }
+  }
+
   claim result == nodes.has(wanted)
 
   nodes.get(nodes.partition_point(node => node < wanted)) == wanted

@@ -49,13 +49,6 @@ proof fn paths_tie(
   }
 }
 
-proof fn one_is_left(items: [Int], removed: [Int]) {
-  require items.all_distinct(item => item), removed.size < items.size
-  claim any item in items { not removed.has(item) }
-
-  if items.all(item => removed.has(item)) { pigeonhole(items, item => item, removed) }
-}
-
 proof fn path_keeps_to_its_side(network: Network, division: Division<Int>, path: [Int], end: Int) {
   require is_clean(network, division), 0 <= end < path.size
   require every at in 1..path.size { network.is_linked(path[at], path[at - 1]) }
