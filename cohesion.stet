@@ -6,9 +6,11 @@
 
 pub module
 
-import ./src/blocks { all_blocks, are_nested }
+import ./src/blocks { all_blocks, are_nested, miss_nothing }
 import ./src/levels { are_highest, highest }
-import ./src/numbering { Numbered, are_the_nodes, blocks_alike, named, nested_alike, number_nodes }
+import ./src/numbering {
+  Numbered, are_the_nodes, blocks_alike, complete_alike, named, nested_alike, number_nodes,
+}
 
 pub type Block<Node> = blocks.Block<Node>
 
@@ -34,7 +36,9 @@ pub fn find_blocks<Node: Key + Copy + Owned>(
 
   // Each block's connectivity is exact, and its separator really splits it.
   claim every block in result.blocks { block.is_right(links) }
-  claim are_nested(result.blocks)
+
+  // A child is a strictly tougher part of its parent, and no tough group is left out.
+  claim are_nested(result.blocks) and miss_nothing(result.blocks, links)
   claim are_highest(result.levels, result.blocks, result.blocks.map(block => block.connectivity))
   claim are_highest(result.depths, result.blocks, result.blocks.map(block => block.depth))
 
@@ -43,6 +47,7 @@ pub fn find_blocks<Node: Key + Copy + Owned>(
   found = numbered.map(block => named(block, names))
   prove found[0].members == names
   proof blocks_alike(network, names, links, numbered, found)
+  proof complete_alike(network, names, links, numbered, found)
   proof nested_alike(numbered, names, found)
   Hierarchy {
     levels: highest(found, found.map(block => block.connectivity)),

@@ -1,10 +1,15 @@
 // Builds the hierarchy of blocks, for a network of numbered nodes.
 
+part proofs/blocks
+
 import ./connectivity { weakness }
-import ./groups { is_measured, is_within }
+import ./groups { Group, is_measured, is_within }
 import ./network { Network }
-import ./renaming { measured_alike, renamed, stands_for, whole_is_measured }
-import ./splitting { split }
+import ./renaming {
+  is_renaming, measured_alike, numbered_group, renamed, stands_for, tough_alike, whole_is_measured,
+  within_alike,
+}
+import ./splitting { groups_are_in_range, keep_tough_groups, split }
 
 // A group of nodes that can't be made larger without lowering its connectivity, or else the whole
 // network.
@@ -46,11 +51,22 @@ pub spec fn are_nested<Node: Key + Copy>(blocks: [Block<Node>]) -> Bool {
     }
 }
 
+// Each group that has connectivity k is inside a block that has at least k.
+pub spec fn miss_nothing<Node: Key + Copy>(blocks: [Block<Node>], links: [(Node, Node)]) -> Bool {
+  every group: Group<Node> {
+    if group.is_above(links, 0) {
+      any block in blocks {
+        block.connectivity >= group.k and is_within(group.members, block.members)
+      }
+    }
+  }
+}
+
 // Returns the whole network, then its children, then theirs, and so on.
 pub fn all_blocks(network: Network) -> List<Block<Int>> {
   claim result.size > 0 and result[0].members == range_list(0, network.size())
   claim every block in result { block.is_right(network.links()) }
-  claim are_nested(result)
+  claim are_nested(result) and miss_nothing(result, network.links())
 
   whole = weakness(network, 0)
   proof whole_is_measured(network, whole.connectivity, whole.separator)
@@ -63,12 +79,17 @@ pub fn all_blocks(network: Network) -> List<Block<Int>> {
   ]
 
   var positions = List.filled(network.size(), 0), at = 0
+  proof start_on_track(blocks, network)
   while at < blocks.size {
     invariant blocks.size > 0 and blocks[0].members == range_list(0, network.size())
     invariant every block in blocks { block.is_right(network.links()) }
-    invariant are_nested(blocks)
+    invariant are_nested(blocks) and are_on_track(blocks, network, at)
 
-    adopt(edit blocks, at, tougher_blocks(network, blocks[at], edit positions))
+    children = tougher_blocks(network, blocks[at], edit positions)
+    spec before = blocks
+    spec added = children
+    adopt(edit blocks, at, children)
+    proof still_on_track(before, added, blocks, network, at)
     at += 1
   }
 
@@ -99,19 +120,14 @@ fn adopt(edit blocks: List<Block<Int>>, parent: Size, take children: List<Block<
   }
 }
 
-// The blocks differ only in their place in the hierarchy.
-spec fn Block.is_like<Node: Key + Copy>(self, other: Block<Node>) -> Bool {
-  @members == other.members
-    and @connectivity == other.connectivity
-    and @separator == other.separator
-}
-
 // Returns the largest groups in a block that are tougher than it is, sorted by their members.
 fn tougher_blocks(network: Network, parent: Block<Int>, edit positions: [Int]) -> List<Block<Int>> {
   claim every block in result { block.is_right(network.links()) }
   claim every block in result {
     block.children.is_empty() and block.is_tougher_part_of(parent)
   }
+
+  claim hold_tougher_groups(result, [], parent, network)
 
   floor = parent.connectivity
   var found = List<Block<Int>>(), pending: List<List<Int>> = [parent.members]
@@ -122,8 +138,10 @@ fn tougher_blocks(network: Network, parent: Block<Int>, edit positions: [Int]) -
     }
 
     invariant every group in pending { is_within(group, parent.members) }
+    invariant hold_tougher_groups(found, pending, parent, network)
 
     // Each member of a tougher group has more than `floor` neighbors in it.
+    proof too_small_for_a_group(members, network, floor)
     if members.size <= floor + 1 { continue }
 
     piece = network.among(members, edit positions)
@@ -145,7 +163,10 @@ fn tougher_blocks(network: Network, parent: Block<Int>, edit positions: [Int]) -
       found.push(Block { members, connectivity: measured.connectivity, separator })
     } else if measured.separator is some(separator) {
       // A part may be no tougher than the parent, and still have a tougher group inside it.
-      for part in split(piece, separator, floor) { pending.push(renamed(part, members)) }
+      parts = split(piece, separator, floor)
+      narrowed = parts.map(part => renamed(part, members))
+      proof parts_keep_groups(piece, members, network, floor, parts, narrowed)
+      pending.append(narrowed)
     }
   }
 

@@ -3,9 +3,12 @@
 
 part proofs/numbering
 
-import ./blocks { Block, are_nested }
+import ./blocks { Block, are_nested, miss_nothing }
+import ./groups { Group, is_within, members_are_linked }
 import ./network { Network, is_listed }
-import ./renaming { is_renaming, measured_alike, renamed, stands_for }
+import ./renaming {
+  is_renaming, measured_alike, numbered_group, renamed, stands_for, tough_alike, within_alike,
+}
 
 // Node i of the network is names[i].
 pub data Numbered<Node> { network: Network, names: List<Node> }

@@ -2,7 +2,9 @@
 // twice: a piece's nodes stand for the whole network's, and those stand for the caller's.
 
 import ./divisions { Division, is_complete, is_separator, splits, withstands }
-import ./groups { are_all_linked, divides, is_measured, is_split_by, is_within, stays_connected }
+import ./groups {
+  Group, are_all_linked, divides, is_measured, is_split_by, is_within, stays_connected,
+}
 import ./network { Network, is_listed }
 
 pub fn renamed<Node: Key + Copy>(nodes: [Int], names: [Node]) -> List<Node> {
@@ -133,6 +135,39 @@ pub proof fn measured_alike<Node: Key + Copy>(
       divides_alike(network, names, links, nodes, named, inner, outer)
     }
   }
+}
+
+pub spec fn numbered_group<Node: Key + Copy>(group: Group<Node>, names: [Node]) -> Group<Int> {
+  Group { members: numbered(group.members, names), k: group.k }
+}
+
+pub proof fn tough_alike<Node: Key + Copy>(
+  network: Network,
+  names: [Node],
+  links: [(Node, Node)],
+  group: Group<Node>,
+  floor: Int,
+) {
+  require stands_for(network, names, links),
+    group.is_above(links, floor),
+    is_within(group.members, names)
+
+  spec inner = numbered_group(group, names)
+  claim inner.is_above(network.links(), floor) and is_renaming(inner.members, names, group.members)
+
+  connected_alike(network, names, links, inner.members, group.members, group.k)
+}
+
+pub proof fn within_alike<Node: Key + Copy>(
+  names: [Node],
+  inner: [Int],
+  named_inner: [Node],
+  outer: [Int],
+  named_outer: [Node],
+) {
+  require is_renaming(inner, names, named_inner), is_renaming(outer, names, named_outer)
+  require is_within(inner, outer)
+  claim is_within(named_inner, named_outer)
 }
 
 // Restates what's known of a whole network as a fact about the group of all its nodes.

@@ -47,3 +47,34 @@ pub proof fn nested_alike<Node: Key + Copy>(
   require are_nested(numbered)
   claim are_nested(found)
 }
+
+pub proof fn complete_alike<Node: Key + Copy>(
+  network: Network,
+  names: [Node],
+  links: [(Node, Node)],
+  numbered: [Block<Int>],
+  found: [Block<Node>],
+) {
+  require stands_for(network, names, links), found.size == numbered.size
+  require every link in links { names.has(link.0) and names.has(link.1) }
+  require every at, block in numbered { is_named(block, names, found[at]) }
+  require miss_nothing(numbered, network.links())
+  claim miss_nothing(found, links)
+
+  prove every group: Group<Node> {
+    if group.is_above(links, 0) {
+      any block in found {
+        block.connectivity >= group.k and is_within(group.members, block.members)
+      }
+    }
+  } by {
+    members_are_linked(links, group)
+    tough_alike(network, names, links, group, 0)
+    inner = numbered_group(group, names)
+    if numbered.find_where(
+      block => block.connectivity >= group.k and is_within(inner.members, block.members)
+    ) is some(at) {
+      within_alike(names, inner.members, group.members, numbered[at].members, found[at].members)
+    }
+  }
+}

@@ -8,7 +8,7 @@ spec fn flag_tough_groups(network: Network, floor: Int, flags: [Bool]) -> Bool {
   }
 }
 
-proof fn groups_are_in_range(network: Network, floor: Int) {
+pub proof fn groups_are_in_range(network: Network, floor: Int) {
   claim every group: Group<Int> {
     if group.is_above(network.links(), floor) {
       every node in group.members { 0 <= node < network.size() }

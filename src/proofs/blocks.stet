@@ -1,0 +1,98 @@
+part of blocks
+
+// The blocks differ only in their place in the hierarchy.
+spec fn Block.is_like<Node: Key + Copy>(self, other: Block<Node>) -> Bool {
+  @members == other.members
+    and @connectivity == other.connectivity
+    and @separator == other.separator
+}
+
+// Each tough group is inside a block that's as tough, or one that hasn't been searched yet.
+spec fn are_on_track(blocks: [Block<Int>], network: Network, searched: Int) -> Bool {
+  every group: Group<Int> {
+    if group.is_above(network.links(), 0) {
+      any at, block in blocks {
+        is_within(group.members, block.members)
+          and (at >= searched or block.connectivity >= group.k)
+      }
+    }
+  }
+}
+
+// Each group in the parent that's tougher than it is inside one of the blocks or the pending
+// pieces.
+spec fn hold_tougher_groups(
+  found: [Block<Int>],
+  pending: [List<Int>],
+  parent: Block<Int>,
+  network: Network,
+) -> Bool {
+  every group: Group<Int> {
+    if group.is_above(network.links(), parent.connectivity)
+        and is_within(group.members, parent.members) {
+      group.is_in_one_of(pending) or any block in found { is_within(group.members, block.members) }
+    }
+  }
+}
+
+proof fn still_on_track(
+  before: [Block<Int>],
+  children: [Block<Int>],
+  after: [Block<Int>],
+  network: Network,
+  at: Int,
+) {
+  require 0 <= at < before.size, after.size == before.size + children.size
+  require every i, block in before { after[i].is_like(block) }
+  require every i, child in children { after[before.size + i].is_like(child) }
+  require are_on_track(before, network, at), hold_tougher_groups(children, [], before[at], network)
+  claim are_on_track(after, network, at + 1)
+}
+
+proof fn too_small_for_a_group(members: [Int], network: Network, floor: Int) {
+  claim every group: Group<Int> {
+    if group.is_above(network.links(), floor) and is_within(group.members, members) {
+      members.size > floor + 1
+    }
+  } by {
+    pigeonhole(group.members, node => node, members)
+  }
+}
+
+proof fn parts_keep_groups(
+  piece: Network,
+  members: [Int],
+  network: Network,
+  floor: Int,
+  parts: [List<Int>],
+  narrowed: [List<Int>],
+) {
+  require stands_for(piece, members, network.links()), keep_tough_groups(piece, floor, parts)
+  require narrowed.size == parts.size,
+    every at, part in parts { is_renaming(part, members, narrowed[at]) }
+  claim every group: Group<Int> {
+    if group.is_above(network.links(), floor) and is_within(group.members, members) {
+      group.is_in_one_of(narrowed)
+    }
+  } by {
+    tough_alike(piece, members, network.links(), group, floor)
+    inner = numbered_group(group, members)
+    if parts.find_where(part => is_within(inner.members, part)) is some(at) {
+      within_alike(members, inner.members, group.members, parts[at], narrowed[at])
+    }
+  }
+}
+
+proof fn start_on_track(blocks: [Block<Int>], network: Network) {
+  require blocks.size > 0 and blocks[0].members == range_list(0, network.size())
+  claim are_on_track(blocks, network, 0)
+
+  groups_are_in_range(network, 0)
+  prove every node in 0..network.size() {
+    blocks[0].members[node] == node and blocks[0].members.has(node)
+  }
+
+  prove every group: Group<Int> {
+    if group.is_above(network.links(), 0) { is_within(group.members, blocks[0].members) }
+  }
+}
