@@ -9,7 +9,7 @@ pub module
 import ./src/blocks { all_blocks, are_nested, miss_nothing }
 import ./src/levels { are_highest, highest }
 import ./src/numbering {
-  Numbered, are_the_nodes, blocks_alike, complete_alike, named, nested_alike, number_nodes,
+  Numbered, are_the_nodes, blocks_alike, complete_alike, named, number_nodes,
 }
 
 pub type Block<Node> = blocks.Block<Node>
@@ -48,7 +48,6 @@ pub fn find_blocks<Node: Key + Copy + Owned>(
   prove found[0].members == names
   proof blocks_alike(network, names, links, numbered, found)
   proof complete_alike(network, names, links, numbered, found)
-  proof nested_alike(numbered, names, found)
   Hierarchy {
     levels: highest(found, found.map(block => block.connectivity)),
     depths: highest(found, found.map(block => block.depth)),

@@ -81,9 +81,8 @@ pub fn all_blocks(network: Network) -> List<Block<Int>> {
   var positions = List.filled(network.size(), 0), at = 0
   proof start_on_track(blocks, network)
   while at < blocks.size {
-    invariant blocks.size > 0 and blocks[0].members == range_list(0, network.size())
-    invariant every block in blocks { block.is_right(network.links()) }
-    invariant are_nested(blocks) and are_on_track(blocks, network, at)
+    // A tough group is followed down the hierarchy until it's in a block that's as tough.
+    invariant are_on_track(blocks, network, at)
 
     children = tougher_blocks(network, blocks[at], edit positions)
     spec before = blocks
@@ -111,8 +110,6 @@ fn adopt(edit blocks: List<Block<Int>>, parent: Size, take children: List<Block<
   depth = blocks[parent].depth + 1
   for done, child in take children {
     invariant are_nested(blocks) and blocks.size == old blocks.size + done
-    invariant depth == blocks[parent].depth + 1
-    invariant every at, block in old blocks { blocks[at].is_like(block) }
     invariant every at in 0..done { blocks[old blocks.size + at].is_like((old children)[at]) }
 
     blocks[parent].children.push(blocks.size)

@@ -48,7 +48,6 @@ fn shrink(network: Network, edit best: Cut, floor: Int) {
   var anchors = Anchors.new(network)
   seeds = copy anchors.order[..best.separator.size]
   for index, seed in seeds {
-    invariant anchors.is_anchor.size == network.size()
     invariant every node, flag in anchors.is_anchor {
       if flag { seeds[..index].has(node) }
     }
@@ -59,7 +58,6 @@ fn shrink(network: Network, edit best: Cut, floor: Int) {
     // is as good as paths to the seed itself.
     var is_near = network.flags(network.neighbors[seed])
     for at, other in seeds[..index] {
-      invariant is_near.size == network.size()
       invariant every i in 0..at { is_near.get(seeds[i]) == true }
       invariant stay_together(network, anchors.is_anchor, best.separator.size)
       invariant stays_with(network, seed, is_near, best.separator.size)
@@ -74,7 +72,6 @@ fn shrink(network: Network, edit best: Cut, floor: Int) {
   }
 
   while anchors.next() is some(node) {
-    invariant anchors.is_anchor.size == network.size()
     invariant stay_together(network, anchors.is_anchor, best.separator.size)
 
     tie(network, node, anchors.is_anchor, edit scratch, edit best)

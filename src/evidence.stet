@@ -3,7 +3,7 @@
 
 part proofs/evidence
 
-import ./divisions { Division, is_clean, is_separator, is_threat, is_tied, splits }
+import ./divisions { Division, is_separator, is_threat, is_tied, splits }
 import ./fans { Cut }
 import ./groups { one_is_left }
 import ./network { Network }

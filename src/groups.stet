@@ -89,7 +89,6 @@ pub proof fn member_has_k_neighbors<Node: Key + Copy>(
 
   near = group.members.filter(other => is_listed(links, member, other))
   if near.size < group.k {
-    one_is_left(group.members, near + [member])
     prove divides(links, group.members, Division { removed: near, side: [member] })
   }
 }

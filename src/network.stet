@@ -23,7 +23,6 @@ pub fn Network.new(size: Size, links: [(Int, Int)]) -> Network {
 
   var neighbors = List.filled(size, List<Int>())
   for at, (a, b) in links {
-    invariant neighbors.size == size
     invariant every x in 0..size {
       every y: Int { neighbors[x].has(y) == is_listed(links[..at], x, y) }
     }

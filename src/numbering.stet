@@ -3,7 +3,7 @@
 
 part proofs/numbering
 
-import ./blocks { Block, are_nested, miss_nothing }
+import ./blocks { Block, miss_nothing }
 import ./groups { Group, is_within, members_are_linked }
 import ./network { Network, is_listed }
 import ./renaming {

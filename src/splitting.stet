@@ -92,12 +92,13 @@ fn well_linked(network: Network, floor: Size) -> List<Int> {
   var doomed = network.nodes().filter(node => links_left[node] <= floor)
   proof groups_are_in_range(network, floor)
   while doomed.pop() is some(node) {
-    invariant is_kept.size == network.size() and links_left.size == network.size()
     invariant every other, row in network.neighbors {
       links_left[other] >= row.count(next => is_kept[next])
     }
 
     invariant every other in doomed { 0 <= other < network.size() and links_left[other] <= floor }
+
+    // No member of a tougher group is ever dropped.
     invariant flag_tough_groups(network, floor, is_kept)
 
     if not is_kept[node] { continue }
@@ -106,12 +107,9 @@ fn well_linked(network: Network, floor: Size) -> List<Int> {
     spec before = links_left
     is_kept[node] = false
     for at, neighbor in network.neighbors[node] {
-      invariant links_left.size == network.size()
       invariant every other, left in links_left {
         left == before[other] - Int(network.neighbors[node][..at].has(other))
       }
-
-      invariant every other in doomed { 0 <= other < network.size() and links_left[other] <= floor }
 
       links_left[neighbor] -= 1
       if links_left[neighbor] == floor { doomed.push(neighbor) }

@@ -91,8 +91,4 @@ proof fn start_on_track(blocks: [Block<Int>], network: Network) {
   prove every node in 0..network.size() {
     blocks[0].members[node] == node and blocks[0].members.has(node)
   }
-
-  prove every group: Group<Int> {
-    if group.is_above(network.links(), 0) { is_within(group.members, blocks[0].members) }
-  }
 }

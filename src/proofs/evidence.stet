@@ -9,7 +9,6 @@ proof fn neighbors_tie(network: Network, node: Int, is_target: [Bool]) {
   claim is_tied(network, node, is_target, k)
 
   near = network.neighbors[node].filter(neighbor => is_target[neighbor])
-  prove near.all_distinct(neighbor => neighbor)
   prove every division: Division<Int> {
     if division.removed.size < k {
       any neighbor in near { not division.removed.has(neighbor) }
@@ -44,16 +43,6 @@ proof fn paths_tie(
     one_is_left(range_list(0, paths.size), blocked)
     if range_list(0, paths.size).first_where(index => not blocked.has(index)) is some(open) {
       prove every node in paths[open] { not division.removed.has(node) }
-      path_keeps_to_its_side(network, division, paths[open], paths[open].size - 1)
     }
   }
-}
-
-proof fn path_keeps_to_its_side(network: Network, division: Division<Int>, path: [Int], end: Int) {
-  require is_clean(network, division), 0 <= end < path.size
-  require every at in 1..path.size { network.is_linked(path[at], path[at - 1]) }
-  require every node in path { not division.removed.has(node) }
-  claim not division.parts(path[0], path[end])
-
-  if end > 0 { path_keeps_to_its_side(network, division, path, end - 1) }
 }

@@ -37,17 +37,6 @@ pub proof fn blocks_alike<Node: Key + Copy>(
   }
 }
 
-pub proof fn nested_alike<Node: Key + Copy>(
-  numbered: [Block<Int>],
-  names: [Node],
-  found: [Block<Node>],
-) {
-  require found.size == numbered.size,
-    every at, block in numbered { is_named(block, names, found[at]) }
-  require are_nested(numbered)
-  claim are_nested(found)
-}
-
 pub proof fn complete_alike<Node: Key + Copy>(
   network: Network,
   names: [Node],
