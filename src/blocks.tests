@@ -67,3 +67,17 @@ test "larger networks have the model's blocks" (seed: u32) {
   size = rng.between(6, 12)
   expect_models_blocks(size, any_links(edit rng, size))
 }
+
+// These are too large for the model. But it's proved that each tough group is inside some block, so
+// a block that could grow would be inside another that's as tough.
+test "no block is repeated, or could be larger" (seed: u32) {
+  var rng = random.new(seed)
+  size = rng.between(13, 90)
+  blocks = all_blocks(Network.new(size, any_links(edit rng, size)))
+  for i, inner in blocks {
+    for j, outer in blocks {
+      if i == j or outer.connectivity < inner.connectivity { continue }
+      expect not inner.members.all(node => outer.members.has(node))
+    }
+  }
+}
