@@ -1,0 +1,12 @@
+// A generic function's claims are only proved for the types that something calls it with. This file
+// has no "pub module" line, so the package's users can't import it.
+
+import ./cohesion { Hierarchy, find_blocks }
+
+pub fn blocks_of_ints(links: [(Int, Int)], nodes: [Int]) -> Hierarchy<Int> {
+  find_blocks(links, nodes)
+}
+
+pub fn blocks_of_texts(links: [(Text, Text)], nodes: [Text]) -> Hierarchy<Text> {
+  find_blocks(links, nodes)
+}
