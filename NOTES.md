@@ -13,3 +13,13 @@
 4. No tough group is missed: a group with connectivity k is inside a block that has at least k.
 5. A block is as large as it can be without getting weaker, and is listed only once.
 6. A node's level is the highest connectivity of any block that has it.
+
+## Other rules
+- A network with no nodes has one empty block. It, and a network of one node, has connectivity 0 and
+  no separator.
+- In a network that's in pieces, each piece with a link is a child of the first block. A node with no
+  links gets no block of its own, and has level 0.
+- A group that's no tougher than the block around it isn't listed, but tougher groups inside it are.
+- A block's children are sorted by their members, compared in the order of first mention.
+- If a block has several smallest separators, the same input always gets the same one, but links in
+  another order may get another. The groups themselves don't depend on that order.

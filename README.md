@@ -1,2 +1,83 @@
 # cohesion
-A Stet package that finds the nested, overlapping groups in a network that stay connected despite the loss of ever more members.
+A Stet package that finds the nested, overlapping groups in a network that stay connected despite the loss of ever more members, with a smallest separator for each. These are Moody and White's cohesive blocks, also known as k-components.
+
+A group can have many links and still hang on two key members. Here, two teams of four share Cy and Di, and Gil only knows Flo:
+
+```stet
+import local/cohesion
+
+fn main() {
+  links: List<(Text, Text)> = [
+    ("Ann", "Bo"), ("Ann", "Cy"), ("Ann", "Di"), ("Bo", "Cy"), ("Bo", "Di"), ("Cy", "Di"),
+    ("Cy", "Ed"), ("Cy", "Flo"), ("Di", "Ed"), ("Di", "Flo"), ("Ed", "Flo"), ("Flo", "Gil"),
+  ]
+
+  found = cohesion.find_blocks(links)
+  for block in found.blocks {
+    weak_spot = match block.separator {
+      some(nodes) => "split by {nodes.join(" and ")}"
+      none => "all linked"
+    }
+
+    indent = "  ".repeat(block.depth)
+    Console.print("{indent}{block.connectivity}: {block.members.join(" ")} ({weak_spot})")
+  }
+
+  Console.print("Cy is at level {found.levels["Cy"]}, and Gil at {found.levels["Gil"]}")
+}
+```
+```text
+1: Ann Bo Cy Di Ed Flo Gil (split by Flo)
+  2: Ann Bo Cy Di Ed Flo (split by Cy and Di)
+    3: Ann Bo Cy Di (all linked)
+    3: Cy Di Ed Flo (all linked)
+Cy is at level 3, and Gil at 1
+```
+
+To add it to your program, run `stet add PATH_TO_THIS_FOLDER local/cohesion`. It needs no permissions. demo/main.stet prints the blocks of Zachary's karate club as a tree, and `stet build demo/main.stet -o tmp/demo && tmp/demo` builds and runs it.
+
+## What you get
+`find_blocks(links)` takes pairs of nodes, which can be numbers, texts or other values that a Map can have as keys. A link's direction doesn't matter, and repeats and links from a node to itself add nothing. To include nodes that have no links, write `find_blocks(links, nodes: everyone)`.
+
+| In the result | What it is |
+|-|-|
+| `blocks` | The whole network, then its children, then theirs, and so on |
+| `levels` | For each node, the highest connectivity of any block that has it |
+| `depths` | For each node, the greatest depth of any block that has it |
+
+| In a block | What it is |
+|-|-|
+| `members` | Its nodes, in the order that they were first mentioned, with `nodes` before `links` |
+| `connectivity` | The fewest members whose removal splits it. If all n members are linked to each other, it's n - 1 |
+| `separator` | One such set of members. It's none if all are linked, and empty if the network is in pieces already |
+| `parent`, `children` | Positions in `blocks` |
+| `depth` | How many blocks it's nested in |
+
+## What's proved
+These hold for any links, whenever `find_blocks` returns:
+- A block with connectivity k stays connected after any fewer than k of its nodes are removed.
+- Its separator has k of its members and really splits it. It only lacks one if all its members are linked to each other.
+- The first block has every node. Each other block is inside its parent, and is strictly tougher.
+- No tough group is missed. If more than k nodes stay connected after any fewer than k are removed, they're inside a block with a connectivity of at least k.
+- A node's level and depth are the highest among the blocks that have it.
+
+The search for paths and cuts isn't proved. Instead, what it finds is **checked on every call**, by code that is, and a failed check panics. The first, second and fourth rules rest on those checks. The proofs are run for nodes that are Ints or Texts. The claims are on `find_blocks` in cohesion.stet, and src/groups.stet defines their terms.
+
+## What's only tested
+- That a call always ends, and never panics.
+- That each block is as large as it can be and is listed once, and the order of blocks and members.
+
+The tests compare the blocks with a model that tries every set of nodes, on all networks of up to 5 nodes and on random ones of up to 12. Larger ones get lighter checks.
+
+## Speed
+These times are from test/large.stet with the argument 200000, on one core. That whole run needs 120 MB.
+
+| Network | Nodes | Links | Blocks | Time |
+|-|-:|-:|-:|-:|
+| A grid | 200,000 | 400,000 | 1 | 0.1 s |
+| Overlapping teams, as of a paper's authors | 266,000 | 1,400,000 | 41,037 | 3 s |
+| Random, sparse | 200,000 | 1,000,000 | 7 | 3 s |
+| Small cliques, loosely joined | 200,000 | 550,000 | 33,333 | 9 s |
+| Random, dense, with a connectivity of about 300 | 894 | 200,000 | 5 | 11 s |
+
+A block with connectivity k takes up to k²/2 searches for k paths, besides at most one for each member. So a connectivity in the hundreds costs more than size does.
