@@ -1,37 +1,60 @@
 # cohesion
 A Stet package that finds the nested, overlapping groups in a network that stay connected despite the loss of ever more members, with a smallest separator for each. These are Moody and White's cohesive blocks, also known as k-components.
 
-A group can have many links and still hang on two key members. Here, two teams of four share Cy and Di, and Gil only knows Flo:
+A group can have many links and still hang on two key members. Here, two teams of four share Cy and Di, and a trio hangs on Gil's link to Flo:
 
 ```stet
-import local/cohesion
+import local/cohesion { Hierarchy }
 
-fn main() {
-  links: List<(Text, Text)> = [
-    ("Ann", "Bo"), ("Ann", "Cy"), ("Ann", "Di"), ("Bo", "Cy"), ("Bo", "Di"), ("Cy", "Di"),
-    ("Cy", "Ed"), ("Cy", "Flo"), ("Di", "Ed"), ("Di", "Flo"), ("Ed", "Flo"), ("Flo", "Gil"),
-  ]
-
-  found = cohesion.find_blocks(links)
-  for block in found.blocks {
-    weak_spot = match block.separator {
-      some(nodes) => "split by {nodes.join(" and ")}"
-      none => "all linked"
-    }
-
-    indent = "  ".repeat(block.depth)
-    Console.print("{indent}{block.connectivity}: {block.members.join(" ")} ({weak_spot})")
+// `blocks` lists all of one depth before the next, so a tree has to follow `children`.
+fn print_tree(found: Hierarchy<Text>, at: Size) {
+  block = found.blocks[at]
+  weak_spot = match block.separator {
+    some([]) => "in pieces"
+    some(nodes) => "split by {nodes.join(" and ")}"
+    none => "all linked"
   }
 
-  Console.print("Cy is at level {found.levels["Cy"]}, and Gil at {found.levels["Gil"]}")
+  indent = "  ".repeat(block.depth)
+  Console.print("{indent}{block.connectivity}: {block.members.join(" ")} ({weak_spot})")
+
+  // allow(may-not-terminate): each child is tougher than its parent, so the depth is limited.
+  for child in block.children { print_tree(found, child) }
+}
+
+fn print_groups(links: [(Text, Text)]) {
+  found = cohesion.find_blocks(links)
+  print_tree(found, 0)
+  Console.print("Levels: {found.levels.map((node, level) => "{node} {level}").join(", ")}")
+}
+
+fn main() {
+  print_groups([
+    ("Ann", "Bo"),
+    ("Ann", "Cy"),
+    ("Ann", "Di"),
+    ("Bo", "Cy"),
+    ("Bo", "Di"),
+    ("Cy", "Di"),
+    ("Cy", "Ed"),
+    ("Cy", "Flo"),
+    ("Di", "Ed"),
+    ("Di", "Flo"),
+    ("Ed", "Flo"),
+    ("Flo", "Gil"),
+    ("Gil", "Hal"),
+    ("Hal", "Ivy"),
+    ("Ivy", "Gil"),
+  ])
 }
 ```
 ```text
-1: Ann Bo Cy Di Ed Flo Gil (split by Flo)
+1: Ann Bo Cy Di Ed Flo Gil Hal Ivy (split by Gil)
   2: Ann Bo Cy Di Ed Flo (split by Cy and Di)
     3: Ann Bo Cy Di (all linked)
     3: Cy Di Ed Flo (all linked)
-Cy is at level 3, and Gil at 1
+  2: Gil Hal Ivy (all linked)
+Levels: Ann 3, Bo 3, Cy 3, Di 3, Ed 3, Flo 3, Gil 2, Hal 2, Ivy 2
 ```
 
 To add it to your program, run `stet add PATH_TO_THIS_FOLDER local/cohesion`. It needs no permissions. demo/main.stet prints the blocks of Zachary's karate club as a tree, and `stet build demo/main.stet -o tmp/demo && tmp/demo` builds and runs it.
