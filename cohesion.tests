@@ -16,6 +16,7 @@ test "a triangle with a tail" {
   ]
 
   expect found.levels.into_list() == [("cy", 2), ("bo", 2), ("ann", 2), ("di", 1)]
+  expect found.depths.into_list() == [("cy", 1), ("bo", 1), ("ann", 1), ("di", 0)]
 }
 
 test "an empty network has one empty block" {
@@ -29,6 +30,7 @@ test "listed nodes come first, and needn't have links" {
   expect found.blocks.map(block => block.members) == [[9, -1, 5, 7], [-1, 5]]
   expect found.blocks[0].separator == some([])
   expect found.levels.into_list() == [(9, 0), (-1, 1), (5, 1), (7, 0)]
+  expect found.depths.into_list() == [(9, 0), (-1, 1), (5, 1), (7, 0)]
 }
 
 test "a node's toughest block needn't be its most deeply nested one" {
@@ -68,4 +70,54 @@ test "the order and direction of the links don't change the groups" (seed: u32) 
   var turned = links.map(((a, b)) => (b, a))
   rng.shuffle(edit turned)
   expect groups(turned) == groups(links)
+}
+
+// Depth first, the two cliques of four would each come straight after their parents.
+test "all the blocks of one depth come before those of the next" {
+  left = clique([0, 1, 2, 3]) + path([0, 4, 1])
+  right = clique([5, 6, 7, 8]) + path([5, 9, 6])
+  found = find_blocks(left + right + [(4, 9)], nodes: [9, 8, 7, 6, 5, 4, 3, 2, 1, 0])
+  expect found.blocks.map(block => "{block.depth}: {block.members}") == [
+    "0: [9, 8, 7, 6, 5, 4, 3, 2, 1, 0]",
+    "1: [9, 8, 7, 6, 5]",
+    "1: [4, 3, 2, 1, 0]",
+    "2: [8, 7, 6, 5]",
+    "2: [3, 2, 1, 0]",
+  ]
+}
+
+test "blocks are listed as a queue would visit them" (seed: u32) {
+  var rng = random.new(seed)
+  size = rng.between(1, 80)
+  blocks = find_blocks(any_links(edit rng, size)).blocks
+  var visited: List<Size> = [0]
+  for at in 0..blocks.size { visited.extend(blocks[visited[at]].children) }
+  expect visited == List.filled_by(blocks.size, at => at)
+}
+
+test "nodes and children come in the order of first mention" (seed: u32) {
+  var rng = random.new(seed)
+  size = rng.between(1, 60)
+  var links = any_links(edit rng, size)
+  rng.shuffle(edit links)
+  nodes = List.filled_by(rng.below(8), _ => rng.below(size + 3))
+  found = find_blocks(links, nodes)
+
+  var mentioned = List<Int>()
+  for node in nodes + links.flat_map(((a, b)) => [a, b].list()) { mentioned.push_unique(node) }
+  expect found.levels.keys() == mentioned
+  expect found.depths.keys() == mentioned
+
+  for block in found.blocks {
+    expect block.members == mentioned.filter(node => block.members.has(node))
+    if block.separator is some(separator) {
+      expect separator == mentioned.filter(node => separator.has(node))
+    }
+
+    ranks = block.children.map(child => {
+      found.blocks[child].members.filter_map(node => mentioned.find(node))
+    })
+
+    expect ranks.is_sorted()
+  }
 }
