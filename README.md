@@ -102,5 +102,8 @@ These times are from test/large.stet with the argument 200000, on one core. That
 | Random, sparse | 200,000 | 1,000,000 | 7 | 3 s |
 | Small cliques, loosely joined | 200,000 | 550,000 | 33,333 | 9 s |
 | Random, dense, with a connectivity of about 300 | 894 | 200,000 | 5 | 11 s |
+| Points in a square, linked to those nearby | 100,000 | 659,000 | 4,138 | 58 s |
 
 A block with connectivity k takes up to k²/2 searches for k paths, besides at most one for each member. So a connectivity in the hundreds costs more than size does.
+
+Clustered networks are the slowest for their size, such as places that are linked when they're near each other. Their time grows almost with the square of their size: 2 s for 15,000 points, and a minute for 100,000. That's about the practical limit for them.

@@ -81,6 +81,28 @@ fn teams(count: Int) -> Links {
   links
 }
 
+// Random points in a square, linked when they're near each other, so that each has about 13 links.
+// With 100,000 points in a unit square, near is within 0.0065.
+fn nearby(size: Int) -> Links {
+  reach = 6_500
+  side = (10_000_000 * size).isqrt()
+  var rng = random.new(5), links = Links(), cells = Map<(Int, Int), List<Int>>()
+  points = List.filled_by(size, _ => (rng.below(side), rng.below(side)))
+  for node, (x, y) in points {
+    for cell in 0..9 {
+      others = cells.get((x / reach + cell / 3 - 1, y / reach + cell % 3 - 1)) else continue
+      for other in others {
+        (other_x, other_y) = points[other]
+        if (x - other_x).pow(2) + (y - other_y).pow(2) <= reach.pow(2) { links.push((other, node)) }
+      }
+    }
+
+    cells.get_or_insert((x / reach, y / reach), []).push(node)
+  }
+
+  links
+}
+
 data WrongAnswer { network: Text, what: Text }
 
 // Times the package, and then checks each separator by a search that shares no code with it.
@@ -143,4 +165,5 @@ fn main() {
   _ = timed("sparse", scattered(size, 5 * size))
   _ = timed("dense", scattered(2 * size.isqrt(), size))
   _ = timed("teams", teams(size))
+  _ = timed("nearby", nearby(size / 2))
 }
