@@ -2,6 +2,8 @@
 // each new node short. The order only affects the speed, and which of several smallest separators
 // is found.
 
+must not panic
+
 import splitmix
 import ./network { Network }
 
@@ -18,6 +20,13 @@ pub type Anchors {
   // The order leaves nobody out.
   claim @joined <= @order.size
     and every node, flag in @is_anchor { flag or @order[@joined..].has(node) }
+  claim @order.size == @is_anchor.size and @order.all_distinct(node => node)
+  claim every node in @order { 0 <= node < @is_anchor.size }
+  claim every node in @ready { 0 <= node < @is_anchor.size }
+  claim @links.size == @is_anchor.size
+    and every count in @links { 0 <= count <= @is_anchor.count(flag => flag) }
+
+pub spec fn Anchors.count_left(self) -> Int { @is_anchor.count(flag => not flag) }
 
 pub fn Anchors.new(network: Network) -> Anchors {
   claim result.is_anchor.size == network.size() and not result.is_anchor.has(true)
@@ -31,10 +40,16 @@ pub fn Anchors.new(network: Network) -> Anchors {
 
 // `width` is how many paths a node needs in order to join.
 pub fn Anchors.add(edit self, network: Network, node: Int, width: Size) {
-  claim 0 <= node < @is_anchor.size and @is_anchor == (old @is_anchor).with_item_at(node, true)
+  require @is_anchor.size == network.size(), @is_anchor.get(node) == false
+  claim @is_anchor == (old @is_anchor).with_item_at(node, true)
+  claim @count_left() == (old self).count_left() - 1
 
   @is_anchor[node] = true
-  for neighbor in network.neighbors[node] {
+  for at, neighbor in network.neighbors[node] {
+    invariant @links.size == network.size() and every other, count in @links {
+      count == (old @links)[other] + Int(network.neighbors[node][..at].has(other))
+    }
+
     @links[neighbor] += 1
     if @links[neighbor] == width { @ready.push(neighbor) }
   }
@@ -43,7 +58,10 @@ pub fn Anchors.add(edit self, network: Network, node: Int, width: Size) {
 // Returns the node that should join next, or none if they all have.
 pub fn Anchors.next(edit self) -> Int? {
   claim @is_anchor == old @is_anchor
-  claim if result is none { not @is_anchor.has(false) }
+  claim match result {
+    some(node) => @is_anchor.get(node) == false
+    none => not @is_anchor.has(false)
+  }
 
   while @ready.pop() is some(node) {
     if not @is_anchor[node] { return node }

@@ -1,5 +1,7 @@
 // An undirected graph whose nodes are numbered from 0.
 
+must not panic
+
 pub type Network { pub readonly neighbors: List<List<Int>> }
   claim every row in @neighbors { is_rising(row) }
   // A link joins two different nodes, and both of them list it.
@@ -16,6 +18,7 @@ pub spec fn is_rising(nodes: [Int]) -> Bool {
 // A link's direction doesn't matter. Repeats, and links from a node to itself, are dropped, since
 // they can't hold anything together.
 pub fn Network.new(size: Size, links: [(Int, Int)]) -> Network {
+  proved require every link in links { 0 <= link.0 < size and 0 <= link.1 < size }
   claim result.size() == size
   claim every a in 0..size {
     every b: Int { result.neighbors[a].has(b) == is_listed(links, a, b) }
@@ -54,11 +57,19 @@ fn sort_without_repeats(edit nodes: List<Int>) {
 
 pub fn Network.size(self) -> Size { @neighbors.size }
 
-pub fn Network.nodes(self) -> List<Int> { List.filled_by(@size(), node => node) }
+pub fn Network.nodes(self) -> List<Int> {
+  claim result == range_list(0, @size())
+
+  List.filled_by(@size(), node => node)
+}
+
+pub spec fn Network.has_nodes(self, nodes: [Int]) -> Bool {
+  every node in nodes { 0 <= node < @size() }
+}
 
 // Returns a flag for each node of the network, which says whether it's one of these.
 pub fn Network.flags(self, nodes: [Int]) -> List<Bool> {
-  claim every node in nodes { 0 <= node < @size() }
+  require every node in nodes { 0 <= node < @size() }
   claim result.size == @size() and every node, flag in result { flag == nodes.has(node) }
 
   var flags = List.filled(@size(), false)
@@ -67,6 +78,7 @@ pub fn Network.flags(self, nodes: [Int]) -> List<Bool> {
 }
 
 pub fn Network.has_link(self, a: Int, b: Int) -> Bool {
+  require 0 <= a < @size()
   claim result == @is_linked(a, b)
 
   has_sorted(@neighbors[a], b)
@@ -95,8 +107,9 @@ pub spec fn Network.links(self) -> List<(Int, Int)> {
 // small part of a large network is cheap to take. What it held before doesn't matter.
 pub fn Network.among(self, members: [Int], edit positions: [Int]) -> Network {
   require every i in 1..members.size { members[i - 1] < members[i] }
+  require every member in members { 0 <= member < @size() }
+  require positions.size == @size()
   claim is_rising(members) and result.size() == members.size
-  claim every member in members { 0 <= member < @size() }
   claim every i, a in members {
     every j, b in members { result.neighbors[i].has(j) == @neighbors[a].has(b) }
   }
@@ -112,6 +125,7 @@ pub fn Network.among(self, members: [Int], edit positions: [Int]) -> Network {
 fn positions_among(row: [Int], members: [Int], positions: [Int]) -> List<Int> {
   proved require is_rising(row), is_rising(members)
   proved require every at, member in members { positions.get(member) == at }
+  proved require every node in row { 0 <= node < positions.size }
   claim is_rising(result)
   claim every at: Int {
     result.has(at) == (0 <= at < members.size and row.has(members[at]))
