@@ -4,6 +4,7 @@
 // This is Dinic's maximum flow, with room for one path in each node. A search only touches the
 // nodes that it reaches, so it's cheap when the targets are near, however large the network is.
 
+import ./flows { Flow }
 import ./network { Network }
 
 // Each path runs from a target back to a neighbor of the source. `bottleneck` is there if the paths
@@ -15,16 +16,11 @@ pub data Cut { separator: List<Int>, side: List<Int> }
 
 // Scratch space for searches in one network. Each search leaves it as it found it.
 pub type FanSearch {
-  // The node before each one on its path. A node that's on no path is its own feeder.
-  feeder: List<Int>,
-  // The nodes whose feeders have been changed.
-  rerouted: List<Int> = [],
+  flow: Flow,
   // How many steps each node is from the source, in this round.
   distance: List<Int>,
   // The nodes that have a distance, nearest first.
   reached: List<Int> = [],
-  // The targets that the paths lead to.
-  ends: List<Int> = [],
 }
 
 const unreached = -1
@@ -33,7 +29,7 @@ const unreached = -1
 const spent = -2
 
 pub fn FanSearch.new(network: Network) -> FanSearch {
-  FanSearch { feeder: network.nodes(), distance: List.filled(network.size(), unreached) }
+  FanSearch { flow: Flow.new(network), distance: List.filled(network.size(), unreached) }
 }
 
 // Returns a fan of `wanted` paths. If there's none, it returns the widest fan and the bottleneck
@@ -48,16 +44,16 @@ pub fn FanSearch.find(
   require not is_target[source]
 
   for neighbor in network.neighbors[source] {
-    if @ends.size == wanted { break }
+    if @flow.ends.size == wanted { break }
     if is_target[neighbor] {
-      @reroute(neighbor, source)
-      @ends.push(neighbor)
+      @flow.reroute(neighbor, source)
+      @flow.end_at(neighbor)
     }
   }
 
   var bottleneck: Cut? = none
-  while @ends.size < wanted and bottleneck is none {
-    if @measure_distances(network, source, is_target, wanted - @ends.size) {
+  while @flow.ends.size < wanted and bottleneck is none {
+    if @measure_distances(network, source, is_target, wanted - @flow.ends.size) {
       @add_paths(network, source, is_target, wanted)
     } else {
       bottleneck = @cut_around_reached(network)
@@ -67,16 +63,12 @@ pub fn FanSearch.find(
     @reached.clear()
   }
 
-  paths = @ends.map(end => @path_back(end, source))
-  for node in @rerouted { @feeder[node] = node }
-  @rerouted.clear()
-  @ends.clear()
+  paths = @flow.ends.map(end => @path_back(end, source))
+  @flow.clear()
   Fan { paths, bottleneck }
 }
 
-// A path that has got to `node` can go on by taking over any neighbor, or by giving up `node`
-// itself. This returns those choices in turn. Either way, the search carries on from the feeder of
-// the one that it chose, which is that same node if it was free, and otherwise has lost its way on.
+// Returns a node's `choices` in turn.
 fn choice(network: Network, node: Int, number: Size) -> Int? {
   row = network.neighbors[node]
   if number == row.size { node } else { try row.get(number) }
@@ -102,7 +94,7 @@ fn FanSearch.measure_distances(
     var number = 0
     while choice(network, node, number) is some(chosen) {
       number += 1
-      next = @feeder[chosen]
+      next = @flow.feeder[chosen]
       if @distance[next] != unreached { continue }
       @distance[next] = @distance[node] + 1
       @reached.push(next)
@@ -119,7 +111,7 @@ data Step { node: Int, distance: Int, chosen: Int, choices_made: Size = 0 }
 // Searches depth first, away from the source, and adds a path for each free target that it meets.
 fn FanSearch.add_paths(edit self, network: Network, source: Int, is_target: [Bool], wanted: Size) {
   var route: List<Step> = [Step { node: source, distance: 0, chosen: source }]
-  while @ends.size < wanted {
+  while @flow.ends.size < wanted {
     edit step = route.last() else return
     chosen = choice(network, step.node, step.choices_made) else {
       route.pop()
@@ -128,22 +120,17 @@ fn FanSearch.add_paths(edit self, network: Network, source: Int, is_target: [Boo
 
     step.chosen = chosen
     step.choices_made += 1
-    next = @feeder[chosen]
+    next = @flow.feeder[chosen]
     distance = step.distance + 1
     if is_target[next] {
-      for taken in route { @reroute(taken.chosen, taken.node) }
-      @ends.push(next)
+      for taken in route { @flow.reroute(taken.chosen, taken.node) }
+      @flow.end_at(next)
       route.truncate(1)
     } else if @distance[next] == distance {
       @distance[next] = spent
       route.push(Step { node: next, distance, chosen: next })
     }
   }
-}
-
-fn FanSearch.reroute(edit self, node: Int, feeder: Int) {
-  @feeder[node] = feeder
-  @rerouted.push(node)
 }
 
 fn FanSearch.cut_around_reached(edit self, network: Network) -> Cut {
@@ -165,7 +152,7 @@ fn FanSearch.path_back(self, end: Int, source: Int) -> List<Int> {
   var path = List<Int>(), node = end
   while node != source {
     path.push(node)
-    node = @feeder[node]
+    node = @flow.feeder[node]
   }
 
   path
