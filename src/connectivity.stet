@@ -9,7 +9,7 @@ part proofs/connectivity
 
 import ./anchors { Anchors }
 import ./divisions { is_complete, is_separator, is_tied, stay_together, stays_with, withstands }
-import ./evidence { has_direct_fan, is_real_cut, is_real_fan }
+import ./evidence { has_direct_fan, is_real_cut }
 import ./fans { Cut, FanSearch }
 import ./network { Network }
 
@@ -44,26 +44,27 @@ pub fn weakness(network: Network, floor: Int) -> Weakness {
 fn shrink(network: Network, edit best: Cut, floor: Int) {
   claim best.separator.size <= floor or withstands(network, best.separator.size)
 
-  var scratch = Scratch { search: FanSearch.new(network), owner: List.filled(network.size(), 0) }
-  var anchors = Anchors.new(network)
+  var search = FanSearch.new(network), anchors = Anchors.new(network)
   seeds = copy anchors.order[..best.separator.size]
   for index, seed in seeds {
     invariant every node, flag in anchors.is_anchor {
       if flag { seeds[..index].has(node) }
     }
 
-    invariant stay_together(network, anchors.is_anchor, best.separator.size)
+    invariant search.is_ready(network)
+      and stay_together(network, anchors.is_anchor, best.separator.size)
 
     // Only a separator with the seed in it can keep the seed from its neighbors, so a fan to those
     // is as good as paths to the seed itself.
     var is_near = network.flags(network.neighbors[seed])
     for at, other in seeds[..index] {
       invariant every i in 0..at { is_near.get(seeds[i]) == true }
-      invariant stay_together(network, anchors.is_anchor, best.separator.size)
+      invariant search.is_ready(network)
+        and stay_together(network, anchors.is_anchor, best.separator.size)
       invariant stays_with(network, seed, is_near, best.separator.size)
 
       if is_near[other] { continue }
-      tie(network, other, is_near, edit scratch, edit best)
+      tie(network, other, is_near, edit search, edit best)
       if best.separator.size <= floor { return }
       is_near[other] = true
     }
@@ -72,29 +73,23 @@ fn shrink(network: Network, edit best: Cut, floor: Int) {
   }
 
   while anchors.next() is some(node) {
-    invariant stay_together(network, anchors.is_anchor, best.separator.size)
+    invariant search.is_ready(network)
+      and stay_together(network, anchors.is_anchor, best.separator.size)
 
-    tie(network, node, anchors.is_anchor, edit scratch, edit best)
+    tie(network, node, anchors.is_anchor, edit search, edit best)
     if best.separator.size <= floor { return }
     anchors.add(network, node, best.separator.size)
   }
 }
 
-data Scratch { search: FanSearch, owner: List<Int> }
-
 // Makes the best cut so small that no smaller one can cut the node off from all the targets.
-fn tie(network: Network, node: Int, is_target: [Bool], edit scratch: Scratch, edit best: Cut) {
+fn tie(network: Network, node: Int, is_target: [Bool], edit search: FanSearch, edit best: Cut) {
+  proved require search.is_ready(network)
+  claim search.is_ready(network)
   claim best.separator.size <= old best.separator.size
   claim is_tied(network, node, is_target, best.separator.size)
 
   width = best.separator.size
   if has_direct_fan(network, node, is_target, width) { return }
-
-  fan = scratch.search.find(network, node, is_target, width)
-  if fan.bottleneck is some(cut) and cut.separator.size < width { best = cut }
-  is_proof = fan.paths.size == best.separator.size
-    and is_real_fan(network, node, is_target, fan.paths, edit scratch.owner)
-  if not is_proof {
-    panic("a fan is always as wide as was wanted, or as its bottleneck")
-  }
+  if search.find_bottleneck(network, node, is_target, width) is some(cut) { best = cut }
 }

@@ -3,7 +3,7 @@
 
 part proofs/evidence
 
-import ./divisions { Division, is_separator, is_threat, is_tied, splits }
+import ./divisions { Division, is_separator, is_tied, splits }
 import ./fans { Cut }
 import ./groups { one_is_left }
 import ./network { Network }
@@ -34,46 +34,4 @@ pub fn has_direct_fan(network: Network, node: Int, is_target: [Bool], k: Size) -
   count = network.neighbors[node].count(neighbor => is_target[neighbor])
   proof neighbors_tie(network, node, is_target)
   count >= k
-}
-
-// Whether each path leads from a target to a neighbor of the source, and no two share a node.
-// `owner` is scratch space with an item for each node.
-pub fn is_real_fan(
-  network: Network,
-  source: Int,
-  is_target: [Bool],
-  paths: [List<Int>],
-  edit owner: [Int],
-) -> Bool {
-  claim if result { is_tied(network, source, is_target, paths.size) }
-
-  for index, path in paths {
-    if not is_real_path(network, source, is_target, path) { return false }
-    for node in path { owner[node] = index }
-  }
-
-  for index, path in paths {
-    if path.any(node => owner[node] != index) { return false }
-  }
-
-  proof paths_tie(network, source, is_target, paths, owner)
-  true
-}
-
-fn is_real_path(network: Network, source: Int, is_target: [Bool], path: [Int]) -> Bool {
-  claim if result { leads(network, source, is_target, path) }
-
-  if path.is_empty() or not is_target[path[0]] { return false }
-  for at in 1..path.size {
-    if not network.has_link(path[at], path[at - 1]) { return false }
-  }
-
-  network.has_link(source, path[path.size - 1])
-}
-
-spec fn leads(network: Network, source: Int, is_target: [Bool], path: [Int]) -> Bool {
-  path.size > 0
-    and is_target.get(path[0]) == true
-    and (every at in 1..path.size { network.is_linked(path[at], path[at - 1]) })
-    and network.is_linked(source, path[path.size - 1])
 }

@@ -4,15 +4,36 @@
 // This is Dinic's maximum flow, with room for one path in each node. A search only touches the
 // nodes that it reaches, so it's cheap when the targets are near, however large the network is.
 
-import ./flows { Flow }
+part proofs/fans
+
+must not panic
+
+import ./divisions { is_tied }
+import ./flows {
+  Flow, bottleneck_is_narrow, choices, ending_adds_path, paths_tie, rerouting_moves_tip,
+  starts_as_fan,
+}
 import ./network { Network }
 
-// Each path runs from a target back to a neighbor of the source. `bottleneck` is there if the paths
-// are fewer than were wanted.
-pub data Fan { paths: List<List<Int>>, bottleneck: Cut? }
-
-// Every link that leaves `side` goes to a node of `separator`.
 pub data Cut { separator: List<Int>, side: List<Int> }
+
+// No node is in the cut twice, and every link that leaves its side goes to its separator.
+pub spec fn Cut.is_sealed(self, network: Network) -> Bool {
+  network.has_nodes(@side)
+    and network.has_nodes(@separator)
+    and @side.size > 0
+    and @side.all_distinct(node => node)
+    and @separator.all_distinct(node => node)
+    and (every node in @separator { not @side.has(node) })
+    and every node in @side {
+      every next in network.neighbors[node] { @side.has(next) or @separator.has(next) }
+    }
+}
+
+// The cut keeps the source from all the targets, other than those in its separator.
+pub spec fn Cut.blocks(self, network: Network, source: Int, is_target: [Bool]) -> Bool {
+  @is_sealed(network) and @side.has(source) and every node in @side { is_target.get(node) == false }
+}
 
 // Scratch space for searches in one network. Each search leaves it as it found it.
 pub type FanSearch {
@@ -22,54 +43,137 @@ pub type FanSearch {
   // The nodes that have a distance, nearest first.
   reached: List<Int> = [],
 }
+  claim @distance.size == @flow.feeder.size
 
 const unreached = -1
 
 // Stands in for a distance once a node has been dealt with, so that a round doesn't go there again.
 const spent = -2
 
+pub spec fn FanSearch.is_ready(self, network: Network) -> Bool {
+  @flow.is_empty(network.size()) and @reached.is_empty() and is_listing(@reached, @distance)
+}
+
 pub fn FanSearch.new(network: Network) -> FanSearch {
+  claim result.is_ready(network)
+
   FanSearch { flow: Flow.new(network), distance: List.filled(network.size(), unreached) }
 }
 
-// Returns a fan of `wanted` paths. If there's none, it returns the widest fan and the bottleneck
-// that's nearest to the source. That has a node for each path, and no target on its side.
-pub fn FanSearch.find(
+// Returns none if there's a fan of `wanted` paths, and otherwise the bottleneck that's nearest to
+// the source. That has a node for each path of the widest fan.
+pub fn FanSearch.find_bottleneck(
   edit self,
   network: Network,
   source: Int,
   is_target: [Bool],
   wanted: Size,
-) -> Fan {
-  require not is_target[source]
+) -> Cut? {
+  require is_target.size == network.size(), is_target.get(source) == false
+  proved require @is_ready(network)
+  claim @is_ready(network)
+  claim match result {
+    none => is_tied(network, source, is_target, wanted)
+    some(cut) => cut.blocks(network, source, is_target)
+      and cut.separator.size < wanted
+      and is_tied(network, source, is_target, cut.separator.size)
+  }
 
-  for neighbor in network.neighbors[source] {
+  bottleneck = @widen(network, source, is_target, wanted)
+  proof paths_tie(@flow, network, source, is_target)
+  @flow.clear()
+  bottleneck
+}
+
+// Adds paths until there are `wanted`, or else returns the bottleneck.
+fn FanSearch.widen(
+  edit self,
+  network: Network,
+  source: Int,
+  is_target: [Bool],
+  wanted: Size,
+) -> Cut? {
+  require is_target.size == network.size(), is_target.get(source) == false
+  proved require @is_ready(network)
+  claim terminates
+  claim @flow.is_fan(network, source, is_target, source)
+  claim @reached.is_empty() and is_listing(@reached, @distance)
+  claim match result {
+    none => @flow.ends.size >= wanted
+    some(cut) =>
+      cut.blocks(network, source, is_target) and cut.separator.size <= @flow.ends.size < wanted
+  }
+
+  @add_direct_paths(network, source, is_target, wanted)
+  while @flow.ends.size < wanted {
+    decreases wanted - @flow.ends.size
+    invariant @flow.is_fan(network, source, is_target, source)
+    invariant @reached.is_empty() and is_listing(@reached, @distance)
+
+    if not @measure_distances(network, source, is_target, wanted - @flow.ends.size) {
+      cut = @cut_around_reached(network)
+      proof bottleneck_is_narrow(@flow, network, source, is_target, cut.side, cut.separator)
+      @end_round()
+      return cut
+    }
+
+    @add_paths(network, source, is_target, wanted)
+    @end_round()
+  }
+
+  none
+}
+
+fn FanSearch.add_direct_paths(
+  edit self,
+  network: Network,
+  source: Int,
+  is_target: [Bool],
+  wanted: Size,
+) {
+  proved require is_target.size == network.size(), is_target.get(source) == false
+  proved require @flow.is_empty(network.size())
+  claim @flow.is_fan(network, source, is_target, source)
+
+  proof starts_as_fan(@flow, network, source, is_target)
+  for at, neighbor in network.neighbors[source] {
+    invariant @flow.is_fan(network, source, is_target, source)
+    invariant every node, from in @flow.feeder {
+      from == node or network.neighbors[source][..at].has(node)
+    }
+
     if @flow.ends.size == wanted { break }
     if is_target[neighbor] {
+      spec before = @flow
       @flow.reroute(neighbor, source)
+      proof rerouting_moves_tip(before, @flow, network, source, is_target, source, neighbor)
+      spec rerouted = @flow
       @flow.end_at(neighbor)
+      proof ending_adds_path(rerouted, @flow, network, source, is_target, neighbor)
     }
   }
+}
 
-  var bottleneck: Cut? = none
-  while @flow.ends.size < wanted and bottleneck is none {
-    if @measure_distances(network, source, is_target, wanted - @flow.ends.size) {
-      @add_paths(network, source, is_target, wanted)
-    } else {
-      bottleneck = @cut_around_reached(network)
+fn FanSearch.end_round(edit self) {
+  proved require is_listing(@reached, @distance)
+  claim @reached.is_empty() and is_listing(@reached, @distance)
+
+  for at, node in @reached {
+    invariant every other, distance in @distance {
+      distance == unreached or @reached[at..].has(other)
     }
 
-    for node in @reached { @distance[node] = unreached }
-    @reached.clear()
+    @distance[node] = unreached
   }
 
-  paths = @flow.ends.map(end => @path_back(end, source))
-  @flow.clear()
-  Fan { paths, bottleneck }
+  @reached.clear()
 }
 
 // Returns a node's `choices` in turn.
 fn choice(network: Network, node: Int, number: Size) -> Int? {
+  require 0 <= node < network.size()
+  claim result == choices(network, node).get(number)
+
   row = network.neighbors[node]
   if number == row.size { node } else { try row.get(number) }
 }
@@ -83,19 +187,56 @@ fn FanSearch.measure_distances(
   is_target: [Bool],
   missing: Int,
 ) -> Bool {
+  proved require @flow.is_fan(network, source, is_target, source), missing > 0
+  proved require @reached.is_empty() and is_listing(@reached, @distance)
+  claim terminates
+  claim is_listing(@reached, @distance)
+  claim are_layers(@reached, @distance, network, @flow.feeder, source, is_target)
+  claim result == any node in @reached { is_target[node] }
+  claim result or every node in @reached { is_expanded(node, @distance, network, @flow.feeder) }
+
   @distance[source] = 0
   @reached.push(source)
   var targets_seen = 0, at = 0
   while at < @reached.size and targets_seen < missing {
+    decreases network.size() - at
+    invariant is_listing(@reached, @distance) and 0 <= at <= @reached.size
+    invariant are_layers(@reached, @distance, network, @flow.feeder, source, is_target)
+    invariant targets_seen == @reached.count(node => is_target[node])
+    invariant every i in 0..at {
+      is_target[@reached[i]] or is_expanded(@reached[i], @distance, network, @flow.feeder)
+    }
+
+    proof pigeonhole_in_range(@reached, node => node, 0, network.size())
     node = @reached[at]
     at += 1
     if is_target[node] { continue }
 
+    spec earlier = @reached
     var number = 0
     while choice(network, node, number) is some(chosen) {
+      decreases choices(network, node).size - number
+      invariant 0 <= number <= choices(network, node).size
+      invariant is_listing(@reached, @distance) and earlier.is_prefix_of(@reached)
+      invariant are_layers(@reached, @distance, network, @flow.feeder, source, is_target)
+      invariant targets_seen == @reached.count(other => is_target[other])
+      invariant every i in 0..number {
+        @distance[@flow.feeder[choices(network, node)[i]]] != unreached
+      }
+
       number += 1
       next = @flow.feeder[chosen]
       if @distance[next] != unreached { continue }
+      proof layers_grow(
+        @reached,
+        @distance,
+        network,
+        @flow.feeder,
+        source,
+        is_target,
+        at - 1,
+        chosen,
+      )
       @distance[next] = @distance[node] + 1
       @reached.push(next)
       if is_target[next] { targets_seen += 1 }
@@ -110,9 +251,34 @@ data Step { node: Int, distance: Int, chosen: Int, choices_made: Size = 0 }
 
 // Searches depth first, away from the source, and adds a path for each free target that it meets.
 fn FanSearch.add_paths(edit self, network: Network, source: Int, is_target: [Bool], wanted: Size) {
+  proved require @flow.is_fan(network, source, is_target, source), @flow.ends.size < wanted
+  proved require is_listing(@reached, @distance)
+  proved require are_layers(@reached, @distance, network, @flow.feeder, source, is_target)
+  proved require any node in @reached { is_target[node] }
+  claim terminates
+  claim @flow.is_fan(network, source, is_target, source) and @flow.ends.size > old @flow.ends.size
+  claim is_listing(@reached, @distance)
+
+  spec measured = @distance
+  spec feeder = @flow.feeder
   var route: List<Step> = [Step { node: source, distance: 0, chosen: source }]
-  while @flow.ends.size < wanted {
-    edit step = route.last() else return
+  while @flow.ends.size < wanted and not route.is_empty() {
+    decreases (
+      wanted - @flow.ends.size,
+      @distance.count(d => d != spent),
+      route.size,
+      choices_left(route, network),
+    )
+    invariant @flow.is_fan(network, source, is_target, source)
+      and @flow.ends.size >= old @flow.ends.size
+    invariant is_spending(measured, @distance)
+    invariant every at, step in route { step.distance == at and measured[step.node] == at }
+    invariant is_route(route, network, @flow.feeder, source, is_target)
+    invariant @flow.ends.size > old @flow.ends.size
+      or (@flow.feeder == feeder
+        and are_dead_ends(route, measured, @distance, network, feeder, source, is_target))
+
+    edit step = route[route.size - 1]
     chosen = choice(network, step.node, step.choices_made) else {
       route.pop()
       continue
@@ -123,37 +289,91 @@ fn FanSearch.add_paths(edit self, network: Network, source: Int, is_target: [Boo
     next = @flow.feeder[chosen]
     distance = step.distance + 1
     if is_target[next] {
-      for taken in route { @flow.reroute(taken.chosen, taken.node) }
-      @flow.end_at(next)
+      @follow(route, next, network, source, is_target)
       route.truncate(1)
     } else if @distance[next] == distance {
       @distance[next] = spent
       route.push(Step { node: next, distance, chosen: next })
     }
   }
+
+  proof if @flow.ends.size == old @flow.ends.size {
+    no_target_is_missed(@reached, measured, @distance, network, feeder, source, is_target)
+  }
+}
+
+// Adds a path to `target`, by making each step's latest choice.
+fn FanSearch.follow(
+  edit self,
+  route: [Step],
+  target: Int,
+  network: Network,
+  source: Int,
+  is_target: [Bool],
+) {
+  proved require @flow.is_fan(network, source, is_target, source), is_target.get(target) == true
+  proved require is_route(route, network, @flow.feeder, source, is_target)
+  proved require route.last() is some(last) and last.leads_to(target, network, @flow.feeder)
+  claim @flow.is_fan(network, source, is_target, source)
+    and @flow.ends.size == old @flow.ends.size + 1
+
+  for at, step in route {
+    invariant @flow.is_fan(
+      network,
+      source,
+      is_target,
+      if at < route.size { route[at].node } else { target },
+    )
+    invariant @flow.ends == old @flow.ends
+    invariant every i in at..route.size {
+      @flow.feeder[route[i].chosen] == (old @flow.feeder)[route[i].chosen]
+    }
+
+    spec before = @flow
+    @flow.reroute(step.chosen, step.node)
+    proof rerouting_moves_tip(before, @flow, network, source, is_target, step.node, step.chosen)
+  }
+
+  spec rerouted = @flow
+  @flow.end_at(target)
+  proof ending_adds_path(rerouted, @flow, network, source, is_target, target)
 }
 
 fn FanSearch.cut_around_reached(edit self, network: Network) -> Cut {
+  proved require is_listing(@reached, @distance), @distance.size == network.size()
+  proved require @reached.size > 0
+  claim @distance == old @distance
+  claim result.side == @reached and result.is_sealed(network)
+  claim every node in result.separator {
+    any inner in @reached { network.is_linked(inner, node) }
+  }
+
   side = copy @reached
   var separator = List<Int>()
-  for node in side {
-    for neighbor in network.neighbors[node] {
+  for at, node in side {
+    invariant is_border(separator, side, old @distance, @distance, network)
+    invariant every i in 0..at {
+      every next in network.neighbors[side[i]] { @distance[next] != unreached }
+    }
+
+    spec before = @distance
+    for done, neighbor in network.neighbors[node] {
+      invariant is_border(separator, side, old @distance, @distance, network)
+      invariant every other, d in before { d == unreached or @distance[other] != unreached }
+      invariant every i in 0..done { @distance[network.neighbors[node][i]] != unreached }
+
       if @distance[neighbor] != unreached { continue }
       @distance[neighbor] = spent
       separator.push(neighbor)
     }
   }
 
-  for node in separator { @distance[node] = unreached }
-  Cut { separator, side }
-}
+  for at, node in separator {
+    invariant @distance.size == network.size()
+      and every other, d in @distance { d == (old @distance)[other] or separator[at..].has(other) }
 
-fn FanSearch.path_back(self, end: Int, source: Int) -> List<Int> {
-  var path = List<Int>(), node = end
-  while node != source {
-    path.push(node)
-    node = @flow.feeder[node]
+    @distance[node] = unreached
   }
 
-  path
+  Cut { separator, side }
 }

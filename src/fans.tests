@@ -1,6 +1,33 @@
 import random
 import ../tests/samples { path, random_links }
 
+// Each path runs from a target back to a neighbor of the source.
+data Fan { paths: List<List<Int>>, bottleneck: Cut? }
+
+// Searches as `find_bottleneck` does, and reads off the paths before they're cleared.
+fn FanSearch.find(
+  edit self,
+  network: Network,
+  source: Int,
+  is_target: [Bool],
+  wanted: Size,
+) -> Fan {
+  bottleneck = @widen(network, source, is_target, wanted)
+  paths = @flow.ends.map(end => {
+    var nodes = List<Int>(), node = end
+    while node != source {
+      nodes.push(node)
+      node = @flow.feeder[node]
+    }
+
+    nodes
+  })
+
+  @flow.clear()
+  expect @find_bottleneck(network, source, is_target, wanted) == bottleneck
+  Fan { paths, bottleneck }
+}
+
 fn fan_to(network: Network, targets: [Int], wanted: Size) -> Fan {
   var search = FanSearch.new(network)
   search.find(network, 0, List.filled_by(network.size(), node => targets.has(node)), wanted)

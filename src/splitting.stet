@@ -141,9 +141,11 @@ fn shed_fringe(network: Network, floor: Size) -> List<Cut> {
   for node in copy anchors.order.first_items(width) { anchors.add(network, node, width) }
 
   while anchors.next() is some(node) {
+    invariant search.is_ready(network)
+
     is_held = has_direct_fan(network, node, anchors.is_anchor, width)
     if not is_held
-        and search.find(network, node, anchors.is_anchor, width).bottleneck is some(cut) {
+        and search.find_bottleneck(network, node, anchors.is_anchor, width) is some(cut) {
       // Searches stop at anchors, so this keeps the later ones out of this side.
       for member in cut.side + cut.separator {
         if not anchors.is_anchor[member] { anchors.add(network, member, width) }
