@@ -7,11 +7,16 @@
 
 part proofs/connectivity
 
+must not panic
+
 import ./anchors { Anchors }
-import ./divisions { is_complete, is_separator, is_tied, stay_together, stays_with, withstands }
-import ./evidence { has_direct_fan, is_real_cut }
-import ./fans { Cut, FanSearch }
-import ./network { Network }
+import ./divisions {
+  Division, has_at_least, is_complete, is_separator, is_tied, splits, stay_together, stays_with,
+  withstands,
+}
+import ./fans { Cut, FanSearch, count_targets, has_direct_fan }
+import ./groups { one_is_left }
+import ./network { Network, is_rising }
 
 // `separator` is none if all the nodes are linked to each other.
 pub data Weakness { connectivity: Size, separator: List<Int>? }
@@ -19,6 +24,8 @@ pub data Weakness { connectivity: Size, separator: List<Int>? }
 // Returns the network's connectivity, and a separator of that size. But a separator with at most
 // `floor` nodes ends the search, so a connectivity that's no more than that may be too high.
 pub fn weakness(network: Network, floor: Int) -> Weakness {
+  claim terminates
+  claim if result.separator is some(nodes) { is_rising(nodes) }
   claim result.connectivity <= floor or withstands(network, result.connectivity)
   claim match result.separator {
     some(nodes) => nodes.size == result.connectivity and is_separator(network, nodes)
@@ -34,22 +41,27 @@ pub fn weakness(network: Network, floor: Int) -> Weakness {
     return Weakness { connectivity: best.separator.size, separator: none }
   }
 
+  proof neighbors_are_a_cut(network, least_linked, best)
   if best.separator.size > floor { shrink(network, edit best, floor) }
+  spec unsorted = best
   best.separator.sort()
-  if not is_real_cut(network, best) { panic("a bottleneck always splits the network") }
+  proof cut_splits(network, unsorted, best.separator)
   Weakness { connectivity: best.separator.size, separator: best.separator }
 }
 
 // Replaces a cut with one whose separator is smallest, or has at most `floor` nodes.
 fn shrink(network: Network, edit best: Cut, floor: Int) {
+  proved require best.is_real(network), best.separator.size < network.size()
+  proved require every row in network.neighbors { row.size >= best.separator.size }
+  claim best.is_real(network)
   claim best.separator.size <= floor or withstands(network, best.separator.size)
 
   var search = FanSearch.new(network), anchors = Anchors.new(network)
   seeds = copy anchors.order[..best.separator.size]
   for index, seed in seeds {
-    invariant every node, flag in anchors.is_anchor {
-      if flag { seeds[..index].has(node) }
-    }
+    invariant anchors.is_anchor.size == network.size()
+    invariant every node, flag in anchors.is_anchor { flag == seeds[..index].has(node) }
+    invariant best.is_real(network) and best.separator.size <= seeds.size
 
     invariant search.is_ready(network)
       and stay_together(network, anchors.is_anchor, best.separator.size)
@@ -57,7 +69,10 @@ fn shrink(network: Network, edit best: Cut, floor: Int) {
     // Only a separator with the seed in it can keep the seed from its neighbors, so a fan to those
     // is as good as paths to the seed itself.
     var is_near = network.flags(network.neighbors[seed])
+    proof count_targets(is_near, network.neighbors[seed])
     for at, other in seeds[..index] {
+      invariant is_near.size == network.size() and has_at_least(is_near, seeds.size)
+      invariant best.is_real(network) and best.separator.size <= seeds.size
       invariant every i in 0..at { is_near.get(seeds[i]) == true }
       invariant search.is_ready(network)
         and stay_together(network, anchors.is_anchor, best.separator.size)
@@ -72,7 +87,12 @@ fn shrink(network: Network, edit best: Cut, floor: Int) {
     anchors.add(network, seed, best.separator.size)
   }
 
+  proof count_targets(anchors.is_anchor, seeds)
   while anchors.next() is some(node) {
+    decreases anchors.count_left()
+    invariant anchors.is_anchor.size == network.size()
+      and has_at_least(anchors.is_anchor, seeds.size)
+    invariant best.is_real(network) and best.separator.size <= seeds.size
     invariant search.is_ready(network)
       and stay_together(network, anchors.is_anchor, best.separator.size)
 
@@ -84,8 +104,10 @@ fn shrink(network: Network, edit best: Cut, floor: Int) {
 
 // Makes the best cut so small that no smaller one can cut the node off from all the targets.
 fn tie(network: Network, node: Int, is_target: [Bool], edit search: FanSearch, edit best: Cut) {
-  proved require search.is_ready(network)
-  claim search.is_ready(network)
+  require is_target.size == network.size(), is_target.get(node) == false
+  proved require search.is_ready(network), best.is_real(network)
+  proved require has_at_least(is_target, best.separator.size)
+  claim search.is_ready(network) and best.is_real(network)
   claim best.separator.size <= old best.separator.size
   claim is_tied(network, node, is_target, best.separator.size)
 

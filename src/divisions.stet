@@ -74,3 +74,10 @@ pub spec fn stay_together(network: Network, flags: [Bool], k: Int) -> Bool {
     }
   }
 }
+
+// Removing fewer than `k` nodes always leaves a flagged one.
+pub spec fn has_at_least(flags: [Bool], k: Int) -> Bool {
+  every removed: List<Int> {
+    removed.size >= k or any node, flag in flags { flag and not removed.has(node) }
+  }
+}

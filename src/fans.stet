@@ -8,11 +8,12 @@ part proofs/fans
 
 must not panic
 
-import ./divisions { is_tied }
+import ./divisions { Division, has_at_least, is_tied }
 import ./flows {
   Flow, bottleneck_is_narrow, choices, ending_adds_path, paths_tie, rerouting_moves_tip,
   starts_as_fan,
 }
+import ./groups { one_is_left }
 import ./network { Network }
 
 pub data Cut { separator: List<Int>, side: List<Int> }
@@ -30,9 +31,25 @@ pub spec fn Cut.is_sealed(self, network: Network) -> Bool {
     }
 }
 
+// Some node is beyond the cut, so its separator splits the network.
+pub spec fn Cut.is_real(self, network: Network) -> Bool {
+  @is_sealed(network)
+    and any node in 0..network.size() { not @side.has(node) and not @separator.has(node) }
+}
+
 // The cut keeps the source from all the targets, other than those in its separator.
 pub spec fn Cut.blocks(self, network: Network, source: Int, is_target: [Bool]) -> Bool {
   @is_sealed(network) and @side.has(source) and every node in @side { is_target.get(node) == false }
+}
+
+// Whether the node has `k` neighbors that are targets, which is a fan that needs no search.
+pub fn has_direct_fan(network: Network, node: Int, is_target: [Bool], k: Size) -> Bool {
+  require is_target.size == network.size(), 0 <= node < network.size()
+  claim if result { is_tied(network, node, is_target, k) }
+
+  count = network.neighbors[node].count(neighbor => is_target[neighbor])
+  proof neighbors_tie(network, node, is_target)
+  count >= k
 }
 
 // Scratch space for searches in one network. Each search leaves it as it found it.
@@ -76,6 +93,7 @@ pub fn FanSearch.find_bottleneck(
     none => is_tied(network, source, is_target, wanted)
     some(cut) => cut.blocks(network, source, is_target)
       and cut.separator.size < wanted
+      and (cut.is_real(network) or not has_at_least(is_target, wanted))
       and is_tied(network, source, is_target, cut.separator.size)
   }
 

@@ -7,8 +7,7 @@ part proofs/splitting
 
 import ./anchors { Anchors }
 import ./divisions { Division }
-import ./evidence { has_direct_fan }
-import ./fans { Cut, FanSearch }
+import ./fans { Cut, FanSearch, has_direct_fan }
 import ./groups { Group, divides, is_within, member_has_k_neighbors, members_are_linked }
 import ./network { Network, has_sorted, is_listed }
 

@@ -157,3 +157,32 @@ spec fn is_border(
       d == if separator.has(node) { spent } else { before[node] }
     }
 }
+
+proof fn neighbors_tie(network: Network, node: Int, is_target: [Bool]) {
+  require 0 <= node < network.size(), is_target.size == network.size()
+
+  spec k = network.neighbors[node].count(neighbor => is_target[neighbor])
+  claim is_tied(network, node, is_target, k)
+
+  near = network.neighbors[node].filter(neighbor => is_target[neighbor])
+  prove every division: Division<Int> {
+    if division.removed.size < k {
+      any neighbor in near { not division.removed.has(neighbor) }
+    }
+  } by {
+    one_is_left(near, division.removed)
+  }
+}
+
+pub proof fn count_targets(is_target: [Bool], targets: [Int]) {
+  require targets.all_distinct(node => node), every node in targets { is_target.get(node) == true }
+  claim has_at_least(is_target, targets.size)
+
+  prove every removed: List<Int> {
+    if removed.size < targets.size {
+      any node in targets { not removed.has(node) }
+    }
+  } by {
+    one_is_left(targets, removed)
+  }
+}
