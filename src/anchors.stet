@@ -55,6 +55,25 @@ pub fn Anchors.add(edit self, network: Network, node: Int, width: Size) {
   }
 }
 
+// Adds those of the nodes that aren't anchors yet.
+pub fn Anchors.add_all(edit self, network: Network, nodes: [Int], width: Size) {
+  proved require @is_anchor.size == network.size(), network.has_nodes(nodes)
+  claim @is_anchor.size == network.size()
+  claim every node, flag in @is_anchor { flag == ((old @is_anchor)[node] or nodes.has(node)) }
+  claim @is_anchor == old @is_anchor or @count_left() < (old self).count_left()
+
+  for at, node in nodes {
+    invariant @is_anchor.size == network.size()
+    invariant every other, flag in @is_anchor {
+      flag == ((old @is_anchor)[other] or nodes[..at].has(other))
+    }
+
+    invariant @is_anchor == old @is_anchor or @count_left() < (old self).count_left()
+
+    if not @is_anchor[node] { @add(network, node, width) }
+  }
+}
+
 // Returns the node that should join next, or none if they all have.
 pub fn Anchors.next(edit self) -> Int? {
   claim @is_anchor == old @is_anchor

@@ -37,6 +37,13 @@ pub spec fn Cut.is_real(self, network: Network) -> Bool {
     and any node in 0..network.size() { not @side.has(node) and not @separator.has(node) }
 }
 
+// The separator has only neighbors of the side.
+pub spec fn Cut.is_tight(self, network: Network) -> Bool {
+  every node in @separator {
+    any inner in @side { network.is_linked(inner, node) }
+  }
+}
+
 // The cut keeps the source from all the targets, other than those in its separator.
 pub spec fn Cut.blocks(self, network: Network, source: Int, is_target: [Bool]) -> Bool {
   @is_sealed(network) and @side.has(source) and every node in @side { is_target.get(node) == false }
@@ -92,6 +99,7 @@ pub fn FanSearch.find_bottleneck(
   claim match result {
     none => is_tied(network, source, is_target, wanted)
     some(cut) => cut.blocks(network, source, is_target)
+      and cut.is_tight(network)
       and cut.separator.size < wanted
       and (cut.is_real(network) or not has_at_least(is_target, wanted))
       and is_tied(network, source, is_target, cut.separator.size)
@@ -118,8 +126,9 @@ fn FanSearch.widen(
   claim @reached.is_empty() and is_listing(@reached, @distance)
   claim match result {
     none => @flow.ends.size >= wanted
-    some(cut) =>
-      cut.blocks(network, source, is_target) and cut.separator.size <= @flow.ends.size < wanted
+    some(cut) => cut.blocks(network, source, is_target)
+      and cut.is_tight(network)
+      and cut.separator.size <= @flow.ends.size < wanted
   }
 
   @add_direct_paths(network, source, is_target, wanted)
@@ -361,10 +370,7 @@ fn FanSearch.cut_around_reached(edit self, network: Network) -> Cut {
   proved require is_listing(@reached, @distance), @distance.size == network.size()
   proved require @reached.size > 0
   claim @distance == old @distance
-  claim result.side == @reached and result.is_sealed(network)
-  claim every node in result.separator {
-    any inner in @reached { network.is_linked(inner, node) }
-  }
+  claim result.side == @reached and result.is_sealed(network) and result.is_tight(network)
 
   side = copy @reached
   var separator = List<Int>()

@@ -69,7 +69,7 @@ pub spec fn Network.has_nodes(self, nodes: [Int]) -> Bool {
 
 // Returns a flag for each node of the network, which says whether it's one of these.
 pub fn Network.flags(self, nodes: [Int]) -> List<Bool> {
-  require every node in nodes { 0 <= node < @size() }
+  proved require @has_nodes(nodes)
   claim result.size == @size() and every node, flag in result { flag == nodes.has(node) }
 
   var flags = List.filled(@size(), false)

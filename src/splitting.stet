@@ -5,16 +5,21 @@
 
 part proofs/splitting
 
+must not panic
+
 import ./anchors { Anchors }
-import ./divisions { Division }
-import ./fans { Cut, FanSearch, has_direct_fan }
+import ./divisions { Division, has_at_least, is_clean, is_separator }
+import ./fans { Cut, FanSearch, count_targets, has_direct_fan }
 import ./groups { Group, divides, is_within, member_has_k_neighbors, members_are_linked }
-import ./network { Network, has_sorted, is_listed }
+import ./network { Network, is_listed, is_rising }
 
 // Given a separator of at most `floor` nodes, returns smaller parts of the network, each in rising
 // order. Every group whose connectivity is above `floor` is in exactly one of them.
 pub fn split(network: Network, separator: [Int], floor: Size) -> List<List<Int>> {
-  claim keep_tough_groups(network, floor, result)
+  proved require is_separator(network, separator), is_rising(separator)
+  proved require separator.size <= floor < network.size()
+  claim terminates
+  claim keep_tough_groups(network, floor, result) and are_smaller_parts(result, network)
 
   kept = well_linked(network, floor)
   if kept.size < network.size() { return [kept] }
@@ -30,13 +35,28 @@ pub spec fn keep_tough_groups(network: Network, floor: Int, parts: [List<Int>]) 
   }
 }
 
+pub spec fn are_smaller_parts(parts: [List<Int>], network: Network) -> Bool {
+  parts.size <= network.size() + 1 and every part in parts {
+    is_rising(part) and network.has_nodes(part) and part.size < network.size()
+  }
+}
+
 // Returns each cut's side with its separator, and then the nodes that are on none of those sides.
 fn parts_around(network: Network, cuts: [Cut], floor: Size) -> List<List<Int>> {
-  claim keep_tough_groups(network, floor, result)
+  proved require are_small_cuts(cuts, network, floor), cuts.size > 0
+  claim keep_tough_groups(network, floor, result) and are_smaller_parts(result, network)
 
   var is_shed = List.filled(network.size(), false), parts = List<List<Int>>()
-  for cut in cuts {
-    invariant is_shed.size == network.size()
+  for done, cut in cuts {
+    invariant is_shed.size == network.size() and parts.size == done
+    invariant every node, flag in is_shed {
+      flag == any i in 0..done { cuts[i].side.has(node) }
+    }
+
+    invariant every part in parts {
+      is_rising(part) and network.has_nodes(part) and part.size < network.size()
+    }
+
     invariant every group: Group<Int> {
       if group.is_above(network.links(), floor) {
         group.is_in_one_of(parts) or every node in group.members { is_shed.get(node) != true }
@@ -56,13 +76,7 @@ fn parts_around(network: Network, cuts: [Cut], floor: Size) -> List<List<Int>> {
     }
 
     part = (cut.side + cut.separator).sorted()
-    is_sealed = cut.separator.size <= floor
-      and not cut.separator.any(node => is_shed[node])
-      and cut.side.all(node => network.neighbors[node].all(next => has_sorted(part, next)))
-    if not is_sealed {
-      panic("a cut always has a small separator, and no way around it")
-    }
-
+    proof part_is_smaller(network, cut, part)
     proof cut_keeps_groups(network, cut, floor, part)
     parts.push(part)
   }
@@ -75,6 +89,8 @@ fn parts_around(network: Network, cuts: [Cut], floor: Size) -> List<List<Int>> {
     }
   }
 
+  prove is_shed[cuts[0].side[0]]
+  proof cuts_are_few(cuts, network, floor)
   parts.push(rest)
   parts
 }
@@ -82,6 +98,7 @@ fn parts_around(network: Network, cuts: [Cut], floor: Size) -> List<List<Int>> {
 // Drops each node that has at most `floor` neighbors, until there are none, and returns the rest in
 // rising order.
 fn well_linked(network: Network, floor: Size) -> List<Int> {
+  claim is_rising(result) and network.has_nodes(result)
   claim every group: Group<Int> {
     if group.is_above(network.links(), floor) { is_within(group.members, result) }
   }
@@ -91,8 +108,9 @@ fn well_linked(network: Network, floor: Size) -> List<Int> {
   var doomed = network.nodes().filter(node => links_left[node] <= floor)
   proof groups_are_in_range(network, floor)
   while doomed.pop() is some(node) {
+    decreases (is_kept.count(flag => flag), doomed.size)
     invariant every other, row in network.neighbors {
-      links_left[other] >= row.count(next => is_kept[next])
+      links_left[other] == row.count(next => is_kept[next])
     }
 
     invariant every other in doomed { 0 <= other < network.size() and links_left[other] <= floor }
@@ -119,7 +137,8 @@ fn well_linked(network: Network, floor: Size) -> List<Int> {
 }
 
 fn nodes_marked(flags: [Bool], mark: Bool) -> List<Int> {
-  claim every node, flag in flags { flag != mark or result.has(node) }
+  claim is_rising(result) and result.size == flags.count(flag => flag == mark)
+  claim every node: Int { result.has(node) == (flags.get(node) == mark) }
 
   var nodes = List<Int>()
   for node, flag in flags {
@@ -135,21 +154,27 @@ fn nodes_marked(flags: [Bool], mark: Bool) -> List<Int> {
 // It misses a separator that has one of the first few anchors on each side. Those sides are likely
 // to be large, so splitting at one separator is then good progress.
 fn shed_fringe(network: Network, floor: Size) -> List<Cut> {
+  proved require floor < network.size()
+  claim are_small_cuts(result, network, floor)
+
   width = floor + 1
   var search = FanSearch.new(network), anchors = Anchors.new(network), cuts = List<Cut>()
-  for node in copy anchors.order.first_items(width) { anchors.add(network, node, width) }
-
+  seeds = copy anchors.order[..width]
+  anchors.add_all(network, seeds, width)
+  proof count_targets(anchors.is_anchor, seeds)
   while anchors.next() is some(node) {
-    invariant search.is_ready(network)
+    decreases anchors.count_left()
+    invariant search.is_ready(network) and anchors.is_anchor.size == network.size()
+    invariant has_at_least(anchors.is_anchor, width)
+    invariant are_small_cuts(cuts, network, floor) and are_flagged(cuts, anchors.is_anchor)
 
     is_held = has_direct_fan(network, node, anchors.is_anchor, width)
     if not is_held
         and search.find_bottleneck(network, node, anchors.is_anchor, width) is some(cut) {
-      // Searches stop at anchors, so this keeps the later ones out of this side.
-      for member in cut.side + cut.separator {
-        if not anchors.is_anchor[member] { anchors.add(network, member, width) }
-      }
+      proof cut_is_clear(cuts, cut, network, floor, node, anchors.is_anchor)
 
+      // Searches stop at anchors, so this keeps the later ones out of this side.
+      anchors.add_all(network, cut.side + cut.separator, width)
       cuts.push(cut)
     } else {
       anchors.add(network, node, width)
@@ -161,10 +186,26 @@ fn shed_fringe(network: Network, floor: Size) -> List<Cut> {
 
 // Returns a cut for each side that's left when the separator is removed.
 fn sides(network: Network, separator: [Int]) -> List<Cut> {
+  proved require is_separator(network, separator), is_rising(separator)
+  claim result.size > 0 and are_small_cuts(result, network, separator.size)
+
   var is_placed = network.flags(separator), cuts = List<Cut>()
   for start in 0..network.size() {
+    invariant are_small_cuts(cuts, network, separator.size) and are_flagged(cuts, is_placed)
+    invariant are_whole_sides(is_placed, network, separator)
+    invariant every cut in cuts {
+      every node in cut.side { not separator.has(node) }
+    }
+
+    invariant cuts.size > 0
+      or ((every node in 0..start { separator.has(node) })
+        and every node, flag in is_placed { flag == separator.has(node) })
+
     if is_placed[start] { continue }
-    cuts.push(Cut { separator, side: spread(network, start, edit is_placed) })
+    spec before = is_placed
+    cut = Cut { separator, side: spread(network, start, edit is_placed) }
+    proof side_is_a_cut(network, start, cut, before, is_placed)
+    cuts.push(cut)
   }
 
   cuts
@@ -172,10 +213,29 @@ fn sides(network: Network, separator: [Int]) -> List<Cut> {
 
 // Marks and returns the nodes that `start` can reach without going through a marked one.
 fn spread(network: Network, start: Int, edit is_marked: [Bool]) -> List<Int> {
+  require is_marked.size == network.size(), is_marked.get(start) == false
+  claim has_spread(result, network, start, old is_marked, is_marked)
+  claim every node in result {
+    every next in network.neighbors[node] { is_marked[next] }
+  }
+
   var reached: List<Int> = [start], at = 0
   is_marked[start] = true
   while at < reached.size {
-    for neighbor in network.neighbors[reached[at]] {
+    decreases network.size() - at
+    invariant has_spread(reached, network, start, old is_marked, is_marked)
+      and 0 <= at <= reached.size
+    invariant every i in 0..at {
+      every next in network.neighbors[reached[i]] { is_marked[next] }
+    }
+
+    proof pigeonhole_in_range(reached, node => node, 0, network.size())
+    spec earlier = reached
+    for done, neighbor in network.neighbors[reached[at]] {
+      invariant has_spread(reached, network, start, old is_marked, is_marked)
+        and earlier.is_prefix_of(reached)
+      invariant every i in 0..done { is_marked[network.neighbors[earlier[at]][i]] }
+
       if is_marked[neighbor] { continue }
       is_marked[neighbor] = true
       reached.push(neighbor)
