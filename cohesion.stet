@@ -6,7 +6,10 @@
 
 pub module
 
-import ./src/blocks { all_blocks, are_nested, miss_nothing }
+must not panic
+must terminate
+
+import ./src/blocks { all_blocks, are_breadth_first, are_nested, miss_nothing }
 import ./src/levels { are_highest, highest }
 import ./src/numbering {
   Numbered, are_the_nodes, blocks_alike, complete_alike, named, number_nodes,
@@ -31,7 +34,11 @@ pub fn find_blocks<Node: Key + Copy + Owned>(
   links: [(Node, Node)],
   nodes: [Node] = [],
 ) -> Hierarchy<Node> {
-  // The first block is the whole network.
+  claim never panics
+  claim terminates
+
+  // The first block is the whole network, and the others follow a depth at a time.
+  claim are_breadth_first(result.blocks)
   claim result.blocks.size > 0 and are_the_nodes(result.blocks[0].members, links, nodes)
 
   // Each block's connectivity is exact, and its separator really splits it.

@@ -4,12 +4,12 @@ part proofs/blocks
 
 import ./connectivity { weakness }
 import ./groups { Group, is_measured, is_within }
-import ./network { Network }
+import ./network { Network, is_rising }
 import ./renaming {
   is_renaming, measured_alike, numbered_group, renamed, stands_for, tough_alike, whole_is_measured,
   within_alike,
 }
-import ./splitting { groups_are_in_range, keep_tough_groups, split }
+import ./splitting { are_smaller_parts, groups_are_in_range, keep_tough_groups, split }
 
 // A group of nodes that can't be made larger without lowering its connectivity, or else the whole
 // network.
@@ -51,6 +51,15 @@ pub spec fn are_nested<Node: Key + Copy>(blocks: [Block<Node>]) -> Bool {
     }
 }
 
+// All the blocks of one depth come before those of the next, and in the order of their parents.
+pub spec fn are_breadth_first<Node: Key + Copy>(blocks: [Block<Node>]) -> Bool {
+  every j, later in blocks {
+    every i in 0..j {
+      blocks[i].depth <= later.depth and (blocks[i].parent else -1) <= (later.parent else -1)
+    }
+  }
+}
+
 // Each group that has connectivity k is inside a block that has at least k.
 pub spec fn miss_nothing<Node: Key + Copy>(blocks: [Block<Node>], links: [(Node, Node)]) -> Bool {
   every group: Group<Node> {
@@ -66,7 +75,8 @@ pub spec fn miss_nothing<Node: Key + Copy>(blocks: [Block<Node>], links: [(Node,
 pub fn all_blocks(network: Network) -> List<Block<Int>> {
   claim result.size > 0 and result[0].members == range_list(0, network.size())
   claim every block in result { block.is_right(network.links()) }
-  claim are_nested(result) and miss_nothing(result, network.links())
+  claim every block in result { is_piece(block.members, network) }
+  claim are_nested(result) and are_breadth_first(result) and miss_nothing(result, network.links())
 
   whole = weakness(network, 0)
   proof whole_is_measured(network, whole.connectivity, whole.separator)
@@ -78,18 +88,29 @@ pub fn all_blocks(network: Network) -> List<Block<Int>> {
     },
   ]
 
-  var positions = List.filled(network.size(), 0), at = 0
+  var positions = List.filled(network.size(), 0), start = 0
+  spec var depth = 0
   proof start_on_track(blocks, network)
-  while at < blocks.size {
-    // A tough group is followed down the hierarchy until it's in a block that's as tough.
-    invariant are_on_track(blocks, network, at)
+  while start < blocks.size {
+    // Each pass searches the blocks of one depth, and a block is at least as tough as it is deep.
+    decreases network.size() - depth
+    invariant is_hierarchy(blocks, network, start)
+    invariant every at in start..blocks.size { blocks[at].depth == depth }
 
-    children = tougher_blocks(network, blocks[at], edit positions)
-    spec before = blocks
-    spec added = children
-    adopt(edit blocks, at, children)
-    proof still_on_track(before, added, blocks, network, at)
-    at += 1
+    end = blocks.size
+    for at in start..end {
+      invariant is_hierarchy(blocks, network, at) and end <= blocks.size
+      invariant every i in start..blocks.size { blocks[i].depth == depth + Int(i >= end) }
+
+      children = tougher_blocks(network, blocks[at], edit positions)
+      spec before = blocks
+      spec added = children
+      adopt(edit blocks, at, children)
+      proof still_on_track(before, added, blocks, network, at)
+    }
+
+    start = end
+    spec depth += 1
   }
 
   blocks
@@ -98,19 +119,28 @@ pub fn all_blocks(network: Network) -> List<Block<Int>> {
 // Adds the children of the block at `parent`.
 fn adopt(edit blocks: List<Block<Int>>, parent: Size, take children: List<Block<Int>>) {
   proved require parent < blocks.size and are_nested(blocks)
+  proved require blocks[parent].depth <= blocks[parent].connectivity
   proved require every child in children {
     child.children.is_empty() and child.is_tougher_part_of(blocks[parent])
   }
 
   claim are_nested(blocks)
   claim blocks.size == old blocks.size + old children.size
-  claim every at, block in old blocks { blocks[at].is_like(block) }
-  claim every at, child in old children { blocks[old blocks.size + at].is_like(child) }
+  claim every at, block in old blocks { blocks[at].is_placed(block, block.parent, block.depth) }
+  claim every at, child in old children {
+    blocks[old blocks.size + at].is_placed(child, parent, (old blocks)[parent].depth + 1)
+  }
 
   depth = blocks[parent].depth + 1
   for done, child in take children {
     invariant are_nested(blocks) and blocks.size == old blocks.size + done
-    invariant every at in 0..done { blocks[old blocks.size + at].is_like((old children)[at]) }
+    invariant every at in 0..done {
+      blocks[old blocks.size + at].is_placed((old children)[at], parent, depth)
+    }
+
+    invariant every at, block in old blocks {
+      blocks[at].is_placed(block, block.parent, block.depth)
+    }
 
     blocks[parent].children.push(blocks.size)
     blocks.push(Block { ..child, parent, depth })
@@ -119,7 +149,11 @@ fn adopt(edit blocks: List<Block<Int>>, parent: Size, take children: List<Block<
 
 // Returns the largest groups in a block that are tougher than it is, sorted by their members.
 fn tougher_blocks(network: Network, parent: Block<Int>, edit positions: [Int]) -> List<Block<Int>> {
-  claim every block in result { block.is_right(network.links()) }
+  proved require is_piece(parent.members, network), positions.size == network.size()
+  claim every block in result {
+    block.is_right(network.links()) and is_proper(block, network)
+  }
+
   claim every block in result {
     block.children.is_empty() and block.is_tougher_part_of(parent)
   }
@@ -129,18 +163,25 @@ fn tougher_blocks(network: Network, parent: Block<Int>, edit positions: [Int]) -
   floor = parent.connectivity
   var found = List<Block<Int>>(), pending: List<List<Int>> = [parent.members]
   while pending.pop() is some(members) {
+    decreases pending.sum(nodes => most_work(nodes.size))
     invariant every block in found { block.is_right(network.links()) }
+    invariant every block in found { is_proper(block, network) }
+
     invariant every block in found {
       block.children.is_empty() and block.is_tougher_part_of(parent)
     }
 
-    invariant every group in pending { is_within(group, parent.members) }
+    invariant every group in pending {
+      is_piece(group, network) and is_within(group, parent.members)
+    }
+
     invariant hold_tougher_groups(found, pending, parent, network)
 
     // Each member of a tougher group has more than `floor` neighbors in it.
     proof too_small_for_a_group(members, network, floor)
     if members.size <= floor + 1 { continue }
 
+    proof pigeonhole_in_range(members, node => node, 0, network.size())
     piece = network.among(members, edit positions)
     prove stands_for(piece, members, network.links())
     measured = weakness(piece, floor)
@@ -163,6 +204,7 @@ fn tougher_blocks(network: Network, parent: Block<Int>, edit positions: [Int]) -
       parts = split(piece, separator, floor)
       narrowed = parts.map(part => renamed(part, members))
       proof parts_keep_groups(piece, members, network, floor, parts, narrowed)
+      proof parts_are_less_work(piece, members, network, parts, narrowed)
       pending.append(narrowed)
     }
   }

@@ -25,6 +25,7 @@ pub data Weakness { connectivity: Size, separator: List<Int>? }
 // `floor` nodes ends the search, so a connectivity that's no more than that may be too high.
 pub fn weakness(network: Network, floor: Int) -> Weakness {
   claim terminates
+  claim result.connectivity < max(network.size(), 1)
   claim if result.separator is some(nodes) { is_rising(nodes) }
   claim result.connectivity <= floor or withstands(network, result.connectivity)
   claim match result.separator {
@@ -53,7 +54,7 @@ pub fn weakness(network: Network, floor: Int) -> Weakness {
 fn shrink(network: Network, edit best: Cut, floor: Int) {
   proved require best.is_real(network), best.separator.size < network.size()
   proved require every row in network.neighbors { row.size >= best.separator.size }
-  claim best.is_real(network)
+  claim best.is_real(network) and best.separator.size <= old best.separator.size
   claim best.separator.size <= floor or withstands(network, best.separator.size)
 
   var search = FanSearch.new(network), anchors = Anchors.new(network)

@@ -106,10 +106,8 @@ pub spec fn Network.links(self) -> List<(Int, Int)> {
 // `positions` is scratch space with an item for each node of self. Callers reuse it, so that a
 // small part of a large network is cheap to take. What it held before doesn't matter.
 pub fn Network.among(self, members: [Int], edit positions: [Int]) -> Network {
-  require every i in 1..members.size { members[i - 1] < members[i] }
-  require every member in members { 0 <= member < @size() }
-  require positions.size == @size()
-  claim is_rising(members) and result.size() == members.size
+  proved require is_rising(members), @has_nodes(members), positions.size == @size()
+  claim result.size() == members.size
   claim every i, a in members {
     every j, b in members { result.neighbors[i].has(j) == @neighbors[a].has(b) }
   }

@@ -41,6 +41,8 @@ pub fn number_nodes<Node: Key + Copy + Owned>(
 }
 
 pub fn named<Node: Key + Copy>(block: Block<Int>, names: [Node]) -> Block<Node> {
+  proved require every node in block.members { 0 <= node < names.size }
+  proved require if block.separator is some(nodes) { is_within(nodes, block.members) }
   claim is_named(block, names, result)
 
   Block {

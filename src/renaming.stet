@@ -8,6 +8,7 @@ import ./groups {
 import ./network { Network, is_listed }
 
 pub fn renamed<Node: Key + Copy>(nodes: [Int], names: [Node]) -> List<Node> {
+  proved require every node in nodes { 0 <= node < names.size }
   claim is_renaming(nodes, names, result)
 
   nodes.map(node => names[node])

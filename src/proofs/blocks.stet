@@ -7,6 +7,41 @@ spec fn Block.is_like<Node: Key + Copy>(self, other: Block<Node>) -> Bool {
     and @separator == other.separator
 }
 
+spec fn Block.is_placed<Node: Key + Copy>(
+  self,
+  other: Block<Node>,
+  parent: Size?,
+  depth: Int,
+) -> Bool {
+  @is_like(other) and @parent == parent and @depth == depth
+}
+
+spec fn is_piece(members: [Int], network: Network) -> Bool {
+  is_rising(members) and network.has_nodes(members)
+}
+
+spec fn is_proper(block: Block<Int>, network: Network) -> Bool {
+  is_piece(block.members, network)
+    and block.connectivity < max(block.members.size, 1)
+    and block.members.size <= network.size()
+}
+
+// What's true of the blocks when the first `searched` of them have their children.
+spec fn is_hierarchy(blocks: [Block<Int>], network: Network, searched: Int) -> Bool {
+  0 <= searched <= blocks.size
+    and blocks.size > 0
+    and blocks[0].members == range_list(0, network.size())
+    and (every block in blocks {
+      block.is_right(network.links())
+        and is_proper(block, network)
+        and block.depth <= block.connectivity
+        and (block.parent else -1) < searched
+    })
+    and are_nested(blocks)
+    and are_breadth_first(blocks)
+    and are_on_track(blocks, network, searched)
+}
+
 // Each tough group is inside a block that's as tough, or one that hasn't been searched yet.
 spec fn are_on_track(blocks: [Block<Int>], network: Network, searched: Int) -> Bool {
   every group: Group<Int> {
@@ -91,4 +126,41 @@ proof fn start_on_track(blocks: [Block<Int>], network: Network) {
   prove every node in 0..network.size() {
     blocks[0].members[node] == node and blocks[0].members.has(node)
   }
+}
+
+// A very loose limit on how many pieces can come of one with this many nodes, itself included.
+spec fn most_work(size: Int) -> Int {
+  claim result >= 1
+
+  if size <= 0 { 1 } else { 1 + (size + 1) * most_work(size - 1) }
+}
+
+proof fn more_nodes_more_work(small: Int, large: Int) {
+  require small <= large
+  decreases large - small
+  claim most_work(small) <= most_work(large)
+
+  if small < large { more_nodes_more_work(small, large - 1) }
+}
+
+proof fn parts_are_less_work(
+  piece: Network,
+  members: [Int],
+  network: Network,
+  parts: [List<Int>],
+  narrowed: [List<Int>],
+) {
+  require is_piece(members, network),
+    piece.size() == members.size > 0,
+    are_smaller_parts(parts, piece)
+  require narrowed.size == parts.size,
+    every at, part in parts { is_renaming(part, members, narrowed[at]) }
+  claim every nodes in narrowed { is_piece(nodes, network) and is_within(nodes, members) }
+  claim narrowed.sum(nodes => most_work(nodes.size)) < most_work(members.size)
+
+  prove every nodes in narrowed { most_work(nodes.size) <= most_work(members.size - 1) } by {
+    more_nodes_more_work(nodes.size, members.size - 1)
+  }
+
+  prove narrowed.sum(nodes => most_work(nodes.size)) <= narrowed.size * most_work(members.size - 1)
 }
