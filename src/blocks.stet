@@ -177,38 +177,64 @@ fn tougher_blocks(network: Network, parent: Block<Int>, edit positions: [Int]) -
 
     invariant hold_tougher_groups(found, pending, parent, network)
 
-    // Each member of a tougher group has more than `floor` neighbors in it.
-    proof too_small_for_a_group(members, network, floor)
-    if members.size <= floor + 1 { continue }
-
-    proof pigeonhole_in_range(members, node => node, 0, network.size())
-    piece = network.among(members, edit positions)
-    prove stands_for(piece, members, network.links())
-    measured = weakness(piece, floor)
-    if measured.connectivity > floor {
-      separator = measured.separator.map(nodes => renamed(nodes, members))
-      proof whole_is_measured(piece, measured.connectivity, measured.separator)
-      proof measured_alike(
-        piece,
-        members,
-        network.links(),
-        range_list(0, members.size),
-        members,
-        measured.connectivity,
-        measured.separator,
-        separator,
-      )
-      found.push(Block { members, connectivity: measured.connectivity, separator })
-    } else if measured.separator is some(separator) {
-      // A part may be no tougher than the parent, and still have a tougher group inside it.
-      parts = split(piece, separator, floor)
-      narrowed = parts.map(part => renamed(part, members))
-      proof parts_keep_groups(piece, members, network, floor, parts, narrowed)
-      proof parts_are_less_work(piece, members, network, parts, narrowed)
-      pending.append(narrowed)
+    match take examine(network, members, floor, edit positions) {
+      :tough(block) => found.push(block)
+      :parts(parts) => pending.append(parts)
     }
   }
 
   found.sort_with((a, b) => a.members < b.members)
   found
+}
+
+type Finding = tough(Block<Int>) | parts(List<List<Int>>)
+
+// Returns the members as a block if their connectivity is above `floor`. Otherwise it returns the
+// smaller pieces in which to look for such a group.
+fn examine(
+  network: Network,
+  take members: List<Int>,
+  floor: Size,
+  edit positions: [Int],
+) -> Finding {
+  proved require is_piece(members, network), positions.size == network.size()
+  claim match result {
+    :tough(block) => block.members == old members
+      and block.connectivity > floor
+      and block.children.is_empty()
+      and block.is_right(network.links())
+      and is_proper(block, network)
+    :parts(parts) => are_narrower(parts, old members, network, floor)
+  }
+
+  // Each member of a tougher group has more than `floor` neighbors in it.
+  proof too_small_for_a_group(members, network, floor)
+  if members.size <= floor + 1 { return :parts([]) }
+
+  proof pigeonhole_in_range(members, node => node, 0, network.size())
+  piece = network.among(members, edit positions)
+  prove stands_for(piece, members, network.links())
+  measured = weakness(piece, floor)
+  if measured.connectivity <= floor and measured.separator is some(separator) {
+    // A part may be no tougher than the parent, and still have a tougher group inside it.
+    parts = split(piece, separator, floor)
+    narrowed = parts.map(part => renamed(part, members))
+    proof parts_keep_groups(piece, members, network, floor, parts, narrowed)
+    proof parts_are_less_work(piece, members, network, parts, narrowed)
+    return :parts(narrowed)
+  }
+
+  separator = measured.separator.map(nodes => renamed(nodes, members))
+  proof whole_is_measured(piece, measured.connectivity, measured.separator)
+  proof measured_alike(
+    piece,
+    members,
+    network.links(),
+    range_list(0, members.size),
+    members,
+    measured.connectivity,
+    measured.separator,
+    separator,
+  )
+  :tough(Block { members, connectivity: measured.connectivity, separator })
 }

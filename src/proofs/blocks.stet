@@ -70,6 +70,17 @@ spec fn hold_tougher_groups(
   }
 }
 
+// The parts are less work than the members, and each of their tough groups is in one of them.
+spec fn are_narrower(parts: [List<Int>], members: [Int], network: Network, floor: Int) -> Bool {
+  (every part in parts { is_piece(part, network) and is_within(part, members) })
+    and parts.sum(part => most_work(part.size)) < most_work(members.size)
+    and every group: Group<Int> {
+      if group.is_above(network.links(), floor) and is_within(group.members, members) {
+        group.is_in_one_of(parts)
+      }
+    }
+}
+
 proof fn still_on_track(
   before: [Block<Int>],
   children: [Block<Int>],
@@ -85,6 +96,7 @@ proof fn still_on_track(
 }
 
 proof fn too_small_for_a_group(members: [Int], network: Network, floor: Int) {
+  require network.has_nodes(members)
   claim every group: Group<Int> {
     if group.is_above(network.links(), floor) and is_within(group.members, members) {
       members.size > floor + 1

@@ -19,6 +19,7 @@ pub proof fn groups_are_in_range(network: Network, floor: Int) {
 }
 
 proof fn cut_keeps_groups(network: Network, cut: Cut, floor: Int, part: [Int]) {
+  require network.has_nodes(part)
   require cut.separator.size <= floor, every node in cut.separator { not cut.side.has(node) }
   require every node: Int {
     part.has(node) == (cut.side.has(node) or cut.separator.has(node))
