@@ -9,11 +9,9 @@ pub module
 must not panic
 must terminate
 
-import ./src/blocks { all_blocks, are_breadth_first, are_nested, miss_nothing }
+import ./src/blocks { are_breadth_first, are_nested, miss_nothing }
 import ./src/levels { are_highest, highest }
-import ./src/numbering {
-  Numbered, are_the_nodes, blocks_alike, complete_alike, named, number_nodes,
-}
+import ./src/numbering { are_the_nodes, named_blocks }
 
 pub type Block<Node> = blocks.Block<Node>
 
@@ -49,12 +47,7 @@ pub fn find_blocks<Node: Key + Copy + Owned>(
   claim are_highest(result.levels, result.blocks, result.blocks.map(block => block.connectivity))
   claim are_highest(result.depths, result.blocks, result.blocks.map(block => block.depth))
 
-  Numbered { network, names } = number_nodes(links, nodes)
-  numbered = all_blocks(network)
-  found = numbered.map(block => named(block, names))
-  prove found[0].members == names
-  proof blocks_alike(network, names, links, numbered, found)
-  proof complete_alike(network, names, links, numbered, found)
+  found = named_blocks(links, nodes)
   Hierarchy {
     levels: highest(found, found.map(block => block.connectivity)),
     depths: highest(found, found.map(block => block.depth)),

@@ -56,7 +56,7 @@ pub fn Anchors.add(edit self, network: Network, node: Int, width: Size) {
 }
 
 // Adds those of the nodes that aren't anchors yet.
-pub fn Anchors.add_all(edit self, network: Network, nodes: [Int], width: Size) {
+internal fn Anchors.add_all(edit self, network: Network, nodes: [Int], width: Size) {
   proved require @is_anchor.size == network.size(), network.has_nodes(nodes)
   claim @is_anchor.size == network.size()
   claim every node, flag in @is_anchor { flag == ((old @is_anchor)[node] or nodes.has(node)) }

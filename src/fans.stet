@@ -86,7 +86,7 @@ pub fn FanSearch.new(network: Network) -> FanSearch {
 
 // Returns none if there's a fan of `wanted` paths, and otherwise the bottleneck that's nearest to
 // the source. That has a node for each path of the widest fan.
-pub fn FanSearch.find_bottleneck(
+internal fn FanSearch.find_bottleneck(
   edit self,
   network: Network,
   source: Int,

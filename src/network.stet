@@ -17,7 +17,7 @@ pub spec fn is_rising(nodes: [Int]) -> Bool {
 
 // A link's direction doesn't matter. Repeats, and links from a node to itself, are dropped, since
 // they can't hold anything together.
-pub fn Network.new(size: Size, links: [(Int, Int)]) -> Network {
+internal fn Network.new(size: Size, links: [(Int, Int)]) -> Network {
   proved require every link in links { 0 <= link.0 < size and 0 <= link.1 < size }
   claim result.size() == size
   claim every a in 0..size {
@@ -68,7 +68,7 @@ pub spec fn Network.has_nodes(self, nodes: [Int]) -> Bool {
 }
 
 // Returns a flag for each node of the network, which says whether it's one of these.
-pub fn Network.flags(self, nodes: [Int]) -> List<Bool> {
+internal fn Network.flags(self, nodes: [Int]) -> List<Bool> {
   proved require @has_nodes(nodes)
   claim result.size == @size() and every node, flag in result { flag == nodes.has(node) }
 
@@ -105,7 +105,7 @@ pub spec fn Network.links(self) -> List<(Int, Int)> {
 //
 // `positions` is scratch space with an item for each node of self. Callers reuse it, so that a
 // small part of a large network is cheap to take. What it held before doesn't matter.
-pub fn Network.among(self, members: [Int], edit positions: [Int]) -> Network {
+internal fn Network.among(self, members: [Int], edit positions: [Int]) -> Network {
   proved require is_rising(members), @has_nodes(members), positions.size == @size()
   claim result.size() == members.size
   claim every i, a in members {
@@ -146,7 +146,7 @@ fn positions_among(row: [Int], members: [Int], positions: [Int]) -> List<Int> {
   found
 }
 
-pub fn has_sorted(nodes: [Int], wanted: Int) -> Bool {
+internal fn has_sorted(nodes: [Int], wanted: Int) -> Bool {
   proved require every j in 0..nodes.size {
     every i in 0..j { nodes[i] <= nodes[j] }
   }

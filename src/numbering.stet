@@ -3,20 +3,35 @@
 
 part proofs/numbering
 
-import ./blocks { Block, miss_nothing }
+import ./blocks { Block, all_blocks, are_breadth_first, are_nested, miss_nothing }
 import ./groups { Group, is_within, members_are_linked }
 import ./network { Network, is_listed }
 import ./renaming {
   is_renaming, measured_alike, numbered_group, renamed, stands_for, tough_alike, within_alike,
 }
 
-// Node i of the network is names[i].
-pub data Numbered<Node> { network: Network, names: List<Node> }
-
-pub fn number_nodes<Node: Key + Copy + Owned>(
+// Returns what `all_blocks` does, in the caller's own nodes.
+pub fn named_blocks<Node: Key + Copy + Owned>(
   links: [(Node, Node)],
   nodes: [Node],
-) -> Numbered<Node> {
+) -> List<Block<Node>> {
+  claim result.size > 0 and are_the_nodes(result[0].members, links, nodes)
+  claim every block in result { block.is_right(links) }
+  claim are_nested(result) and are_breadth_first(result) and miss_nothing(result, links)
+
+  Numbered { network, names } = number_nodes(links, nodes)
+  numbered = all_blocks(network)
+  found = numbered.map(block => named(block, names))
+  prove found[0].members == names
+  proof blocks_alike(network, names, links, numbered, found)
+  proof complete_alike(network, names, links, numbered, found)
+  found
+}
+
+// Node i of the network is names[i].
+data Numbered<Node> { network: Network, names: List<Node> }
+
+fn number_nodes<Node: Key + Copy + Owned>(links: [(Node, Node)], nodes: [Node]) -> Numbered<Node> {
   claim stands_for(result.network, result.names, links)
   claim are_the_nodes(result.names, links, nodes)
 
@@ -40,7 +55,7 @@ pub fn number_nodes<Node: Key + Copy + Owned>(
   Numbered { network: Network.new(names.size, pairs), names }
 }
 
-pub fn named<Node: Key + Copy>(block: Block<Int>, names: [Node]) -> Block<Node> {
+fn named<Node: Key + Copy>(block: Block<Int>, names: [Node]) -> Block<Node> {
   proved require every node in block.members { 0 <= node < names.size }
   proved require if block.separator is some(nodes) { is_within(nodes, block.members) }
   claim is_named(block, names, result)
@@ -81,11 +96,7 @@ spec fn are_numbered<Node: Key + Copy>(
   }
 }
 
-pub spec fn is_named<Node: Key + Copy>(
-  block: Block<Int>,
-  names: [Node],
-  named: Block<Node>,
-) -> Bool {
+spec fn is_named<Node: Key + Copy>(block: Block<Int>, names: [Node], named: Block<Node>) -> Bool {
   is_renaming(block.members, names, named.members)
     and (named.connectivity, named.parent, named.depth)
       == (block.connectivity, block.parent, block.depth)

@@ -7,7 +7,7 @@ import ./groups {
 }
 import ./network { Network, is_listed }
 
-pub fn renamed<Node: Key + Copy>(nodes: [Int], names: [Node]) -> List<Node> {
+internal fn renamed<Node: Key + Copy>(nodes: [Int], names: [Node]) -> List<Node> {
   proved require every node in nodes { 0 <= node < names.size }
   claim is_renaming(nodes, names, result)
 

@@ -15,7 +15,7 @@ import ./network { Network, is_listed, is_rising }
 
 // Given a separator of at most `floor` nodes, returns smaller parts of the network, each in rising
 // order. Every group whose connectivity is above `floor` is in exactly one of them.
-pub fn split(network: Network, separator: [Int], floor: Size) -> List<List<Int>> {
+internal fn split(network: Network, separator: [Int], floor: Size) -> List<List<Int>> {
   proved require is_separator(network, separator), is_rising(separator)
   proved require separator.size <= floor < network.size()
   claim terminates

@@ -11,7 +11,7 @@ proof fn numbering_keeps_links<Node: Key + Copy>(
   }
 }
 
-pub proof fn blocks_alike<Node: Key + Copy>(
+proof fn blocks_alike<Node: Key + Copy>(
   network: Network,
   names: [Node],
   links: [(Node, Node)],
@@ -37,7 +37,7 @@ pub proof fn blocks_alike<Node: Key + Copy>(
   }
 }
 
-pub proof fn complete_alike<Node: Key + Copy>(
+proof fn complete_alike<Node: Key + Copy>(
   network: Network,
   names: [Node],
   links: [(Node, Node)],
