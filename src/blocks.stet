@@ -9,7 +9,9 @@ import ./renaming {
   is_renaming, measured_alike, numbered_group, renamed, stands_for, tough_alike, whole_is_measured,
   within_alike,
 }
-import ./splitting { are_smaller_parts, groups_are_in_range, keep_tough_groups, split }
+import ./splitting {
+  are_apart, are_smaller_parts, groups_are_in_range, keep_tough_groups, share_no_group, split,
+}
 
 // A group of nodes that can't be made larger without lowering its connectivity, or else the whole
 // network.
@@ -159,6 +161,7 @@ fn tougher_blocks(network: Network, parent: Block<Int>, edit positions: [Int]) -
   }
 
   claim hold_tougher_groups(result, [], parent, network)
+  claim are_all_apart(result, [], network, parent.connectivity)
 
   floor = parent.connectivity
   var found = List<Block<Int>>(), pending: List<List<Int>> = [parent.members]
@@ -176,6 +179,7 @@ fn tougher_blocks(network: Network, parent: Block<Int>, edit positions: [Int]) -
     }
 
     invariant hold_tougher_groups(found, pending, parent, network)
+    invariant are_all_apart(found, pending, network, floor)
 
     match take examine(network, members, floor, edit positions) {
       :tough(block) => found.push(block)
@@ -220,6 +224,7 @@ fn examine(
     parts = split(piece, separator, floor)
     narrowed = parts.map(part => renamed(part, members))
     proof parts_keep_groups(piece, members, network, floor, parts, narrowed)
+    proof parts_stay_apart(piece, members, network, floor, parts, narrowed)
     proof parts_are_less_work(piece, members, network, parts, narrowed)
     return :parts(narrowed)
   }

@@ -167,8 +167,8 @@ pub proof fn within_alike<Node: Key + Copy>(
   named_outer: [Node],
 ) {
   require is_renaming(inner, names, named_inner), is_renaming(outer, names, named_outer)
-  require is_within(inner, outer)
-  claim is_within(named_inner, named_outer)
+  require names.all_distinct(name => name)
+  claim is_within(inner, outer) == is_within(named_inner, named_outer)
 }
 
 // Restates what's known of a whole network as a fact about the group of all its nodes.

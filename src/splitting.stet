@@ -20,6 +20,7 @@ internal fn split(network: Network, separator: [Int], floor: Size) -> List<List<
   proved require separator.size <= floor < network.size()
   claim terminates
   claim keep_tough_groups(network, floor, result) and are_smaller_parts(result, network)
+  claim share_no_group(result, network, floor)
 
   kept = well_linked(network, floor)
   if kept.size < network.size() { return [kept] }
@@ -35,6 +36,21 @@ pub spec fn keep_tough_groups(network: Network, floor: Int, parts: [List<Int>]) 
   }
 }
 
+// No group whose connectivity is above the floor is in both.
+pub spec fn are_apart(a: [Int], b: [Int], network: Network, floor: Int) -> Bool {
+  every group: Group<Int> {
+    if group.is_above(network.links(), floor) {
+      not (is_within(group.members, a) and is_within(group.members, b))
+    }
+  }
+}
+
+pub spec fn share_no_group(parts: [List<Int>], network: Network, floor: Int) -> Bool {
+  every i, a in parts {
+    every j, b in parts { i == j or are_apart(a, b, network, floor) }
+  }
+}
+
 pub spec fn are_smaller_parts(parts: [List<Int>], network: Network) -> Bool {
   parts.size <= network.size() + 1 and every part in parts {
     is_rising(part) and network.has_nodes(part) and part.size < network.size()
@@ -45,10 +61,12 @@ pub spec fn are_smaller_parts(parts: [List<Int>], network: Network) -> Bool {
 fn parts_around(network: Network, cuts: [Cut], floor: Size) -> List<List<Int>> {
   proved require are_small_cuts(cuts, network, floor), cuts.size > 0
   claim keep_tough_groups(network, floor, result) and are_smaller_parts(result, network)
+  claim share_no_group(result, network, floor)
 
   var is_shed = List.filled(network.size(), false), parts = List<List<Int>>()
   for done, cut in cuts {
     invariant is_shed.size == network.size() and parts.size == done
+    invariant every i, part in parts { is_around(part, cuts[i]) }
     invariant every node, flag in is_shed {
       flag == any i in 0..done { cuts[i].side.has(node) }
     }
@@ -92,6 +110,7 @@ fn parts_around(network: Network, cuts: [Cut], floor: Size) -> List<List<Int>> {
   prove is_shed[cuts[0].side[0]]
   proof cuts_are_few(cuts, network, floor)
   parts.push(rest)
+  proof parts_share_no_group(cuts, parts, network, floor)
   parts
 }
 

@@ -74,11 +74,74 @@ spec fn hold_tougher_groups(
 spec fn are_narrower(parts: [List<Int>], members: [Int], network: Network, floor: Int) -> Bool {
   (every part in parts { is_piece(part, network) and is_within(part, members) })
     and parts.sum(part => most_work(part.size)) < most_work(members.size)
+    and share_no_group(parts, network, floor)
     and every group: Group<Int> {
       if group.is_above(network.links(), floor) and is_within(group.members, members) {
         group.is_in_one_of(parts)
       }
     }
+}
+
+// No group above the floor is in two of the blocks and pending pieces.
+spec fn are_all_apart(
+  found: [Block<Int>],
+  pending: [List<Int>],
+  network: Network,
+  floor: Int,
+) -> Bool {
+  share_no_group(pending, network, floor)
+    and (every block in found {
+      every piece in pending { are_apart(block.members, piece, network, floor) }
+    })
+    and every i, a in found {
+      every j, b in found { i == j or are_apart(a.members, b.members, network, floor) }
+    }
+}
+
+proof fn parts_stay_apart(
+  piece: Network,
+  members: [Int],
+  network: Network,
+  floor: Int,
+  parts: [List<Int>],
+  narrowed: [List<Int>],
+) {
+  require stands_for(piece, members, network.links()), share_no_group(parts, piece, floor)
+  require narrowed.size == parts.size,
+    every at, part in parts { is_renaming(part, members, narrowed[at]) }
+  claim share_no_group(narrowed, network, floor)
+
+  prove every i, a in narrowed {
+    every j, b in narrowed { i == j or are_apart(a, b, network, floor) }
+  } by {
+    apart_alike(piece, members, network, floor, parts[i], a, parts[j], b)
+  }
+}
+
+proof fn apart_alike(
+  piece: Network,
+  members: [Int],
+  network: Network,
+  floor: Int,
+  a: [Int],
+  named_a: [Int],
+  b: [Int],
+  named_b: [Int],
+) {
+  require stands_for(piece, members, network.links()), are_apart(a, b, piece, floor)
+  require is_renaming(a, members, named_a), is_renaming(b, members, named_b)
+  claim are_apart(named_a, named_b, network, floor)
+
+  prove every group: Group<Int> {
+    if group.is_above(network.links(), floor) {
+      not (is_within(group.members, named_a) and is_within(group.members, named_b))
+    }
+  } by {
+    tough_alike(piece, members, network.links(), group, floor)
+    inner = numbered_group(group, members)
+    within_alike(members, inner.members, group.members, a, named_a)
+    within_alike(members, inner.members, group.members, b, named_b)
+  }
 }
 
 proof fn still_on_track(

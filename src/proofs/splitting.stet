@@ -164,3 +164,39 @@ proof fn side_is_a_cut(network: Network, start: Int, cut: Cut, before: [Bool], a
 
   claim cut.is_real(network) and are_whole_sides(after, network, cut.separator)
 }
+
+spec fn is_around(part: [Int], cut: Cut) -> Bool {
+  every node in part { cut.side.has(node) or cut.separator.has(node) }
+}
+
+// Two parts only overlap in the earlier one's separator, which is too small to hold a tough group.
+proof fn parts_share_no_group(cuts: [Cut], parts: [List<Int>], network: Network, floor: Int) {
+  require are_small_cuts(cuts, network, floor), parts.size == cuts.size + 1
+  require every part in parts { network.has_nodes(part) }
+  require every i, cut in cuts {
+    is_around(parts[i], cut) and every node in cut.side { not parts[cuts.size].has(node) }
+  }
+
+  claim share_no_group(parts, network, floor)
+
+  prove every j, later in parts {
+    every i in 0..j { are_apart(parts[i], later, network, floor) }
+  } by {
+    prove every node in parts[i] { not later.has(node) or cuts[i].separator.has(node) }
+    small_overlap_is_apart(parts[i], later, cuts[i].separator, network, floor)
+  }
+}
+
+proof fn small_overlap_is_apart(a: [Int], b: [Int], overlap: [Int], network: Network, floor: Int) {
+  require network.has_nodes(a), network.has_nodes(b), overlap.size <= floor
+  require every node in a { not b.has(node) or overlap.has(node) }
+  claim are_apart(a, b, network, floor)
+
+  prove every group: Group<Int> {
+    if group.is_above(network.links(), floor) {
+      not (is_within(group.members, a) and is_within(group.members, b))
+    }
+  } by {
+    pigeonhole(group.members, node => node, overlap)
+  }
+}
