@@ -9,7 +9,7 @@ pub module
 must not panic
 must terminate
 
-import ./src/blocks { are_breadth_first, are_nested, miss_nothing }
+import ./src/blocks { are_breadth_first, are_listed_once, are_maximal, are_nested, miss_nothing }
 import ./src/levels { are_highest, highest }
 import ./src/numbering { are_the_nodes, named_blocks }
 
@@ -44,6 +44,10 @@ pub fn find_blocks<Node: Key + Copy + Owned>(
 
   // A child is a strictly tougher part of its parent, and no tough group is left out.
   claim are_nested(result.blocks) and miss_nothing(result.blocks, links)
+
+  // No block could be larger without getting weaker, and none is listed twice.
+  claim are_maximal(result.blocks, links) and are_listed_once(result.blocks)
+
   claim are_highest(result.levels, result.blocks, result.blocks.map(block => block.connectivity))
   claim are_highest(result.depths, result.blocks, result.blocks.map(block => block.depth))
 

@@ -3,7 +3,8 @@
 part proofs/blocks
 
 import ./connectivity { weakness }
-import ./groups { Group, is_measured, is_within }
+import ./divisions { Division }
+import ./groups { Group, divides, is_measured, is_within }
 import ./network { Network, is_rising }
 import ./renaming {
   is_renaming, measured_alike, numbered_group, renamed, stands_for, tough_alike, whole_is_measured,
@@ -73,12 +74,37 @@ pub spec fn miss_nothing<Node: Key + Copy>(blocks: [Block<Node>], links: [(Node,
   }
 }
 
+// A group that has all of a block's members, and is as tough, has no others.
+pub spec fn are_maximal<Node: Key + Copy>(blocks: [Block<Node>], links: [(Node, Node)]) -> Bool {
+  every block in blocks {
+    every group: Group<Node> {
+      if group.is_above(links, 0)
+          and group.k >= block.connectivity
+          and is_within(block.members, group.members) {
+        is_within(group.members, block.members)
+      }
+    }
+  }
+}
+
+// If a block is inside another, it's strictly tougher. So no two have the same members.
+pub spec fn are_listed_once<Node: Key + Copy>(blocks: [Block<Node>]) -> Bool {
+  every i, inner in blocks {
+    every j, outer in blocks {
+      if i != j and is_within(inner.members, outer.members) {
+        inner.connectivity > outer.connectivity
+      }
+    }
+  }
+}
+
 // Returns the whole network, then its children, then theirs, and so on.
 pub fn all_blocks(network: Network) -> List<Block<Int>> {
   claim result.size > 0 and result[0].members == range_list(0, network.size())
   claim every block in result { block.is_right(network.links()) }
   claim every block in result { is_piece(block.members, network) }
   claim are_nested(result) and are_breadth_first(result) and miss_nothing(result, network.links())
+  claim are_listed_once(result)
 
   whole = weakness(network, 0)
   proof whole_is_measured(network, whole.connectivity, whole.separator)
@@ -109,12 +135,14 @@ pub fn all_blocks(network: Network) -> List<Block<Int>> {
       spec added = children
       adopt(edit blocks, at, children)
       proof still_on_track(before, added, blocks, network, at)
+      proof still_only_nested(before, added, blocks, network, at)
     }
 
     start = end
     spec depth += 1
   }
 
+  proof none_is_repeated(blocks, network)
   blocks
 }
 

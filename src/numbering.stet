@@ -3,7 +3,9 @@
 
 part proofs/numbering
 
-import ./blocks { Block, all_blocks, are_breadth_first, are_nested, miss_nothing }
+import ./blocks {
+  Block, all_blocks, are_breadth_first, are_listed_once, are_maximal, are_nested, miss_nothing,
+}
 import ./groups { Group, is_within, members_are_linked }
 import ./network { Network, is_listed }
 import ./renaming {
@@ -18,6 +20,7 @@ pub fn named_blocks<Node: Key + Copy + Owned>(
   claim result.size > 0 and are_the_nodes(result[0].members, links, nodes)
   claim every block in result { block.is_right(links) }
   claim are_nested(result) and are_breadth_first(result) and miss_nothing(result, links)
+  claim are_listed_once(result) and are_maximal(result, links)
 
   Numbered { network, names } = number_nodes(links, nodes)
   numbered = all_blocks(network)
@@ -25,6 +28,8 @@ pub fn named_blocks<Node: Key + Copy + Owned>(
   prove found[0].members == names
   proof blocks_alike(network, names, links, numbered, found)
   proof complete_alike(network, names, links, numbered, found)
+  proof listed_once_alike(names, numbered, found)
+  proof none_can_grow(found, links)
   found
 }
 

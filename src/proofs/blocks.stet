@@ -40,6 +40,7 @@ spec fn is_hierarchy(blocks: [Block<Int>], network: Network, searched: Int) -> B
     and are_nested(blocks)
     and are_breadth_first(blocks)
     and are_on_track(blocks, network, searched)
+    and overlap_by_nesting(blocks, network, searched)
 }
 
 // Each tough group is inside a block that's as tough, or one that hasn't been searched yet.
@@ -156,6 +157,104 @@ proof fn still_on_track(
   require every i, child in children { after[before.size + i].is_like(child) }
   require are_on_track(before, network, at), hold_tougher_groups(children, [], before[at], network)
   claim are_on_track(after, network, at + 1)
+}
+
+// If two blocks share a group that's as tough as either one, the later is a descendant of the
+// other.
+spec fn overlap_by_nesting(blocks: [Block<Int>], network: Network, searched: Int) -> Bool {
+  every j, later in blocks {
+    every i in 0..j {
+      (i < searched and later.is_tougher_part_of(blocks[i]))
+        or share_nothing_as_tough(blocks[i], later, network)
+    }
+  }
+}
+
+spec fn share_nothing_as_tough(a: Block<Int>, b: Block<Int>, network: Network) -> Bool {
+  are_apart(a.members, b.members, network, max(min(a.connectivity, b.connectivity) - 1, 0))
+}
+
+proof fn still_only_nested(
+  before: [Block<Int>],
+  children: [Block<Int>],
+  after: [Block<Int>],
+  network: Network,
+  at: Int,
+) {
+  require 0 <= at < before.size, after.size == before.size + children.size
+  require every i, block in before { after[i].is_like(block) }
+  require every i, child in children { after[before.size + i].is_like(child) }
+  require every child in children { child.is_tougher_part_of(before[at]) }
+  require overlap_by_nesting(before, network, at),
+    are_all_apart(children, [], network, before[at].connectivity)
+  claim overlap_by_nesting(after, network, at + 1)
+
+  prove every j, later in after {
+    every i in 0..j {
+      (i <= at and later.is_tougher_part_of(after[i]))
+        or share_nothing_as_tough(after[i], later, network)
+    }
+  } by {
+    if j < before.size {
+      prove (i < at and before[j].is_tougher_part_of(before[i]))
+        or share_nothing_as_tough(before[i], before[j], network)
+    } else if i >= before.size {
+      prove are_apart(
+        children[i - before.size].members,
+        children[j - before.size].members,
+        network,
+        before[at].connectivity,
+      )
+    } else {
+      prove later.is_tougher_part_of(before[at])
+      prove i == at
+        or (i < at and before[at].is_tougher_part_of(before[i]))
+        or share_nothing_as_tough(before[i], before[at], network)
+    }
+  }
+}
+
+proof fn none_is_repeated(blocks: [Block<Int>], network: Network) {
+  require is_hierarchy(blocks, network, blocks.size)
+  claim are_listed_once(blocks)
+
+  prove every i, inner in blocks {
+    every j, outer in blocks {
+      if i != j and is_within(inner.members, outer.members) {
+        inner.connectivity > outer.connectivity
+      }
+    }
+  } by {
+    if i == 0 {
+      prove every node in outer.members { inner.members[node] == node and inner.members.has(node) }
+      prove outer.connectivity > 0
+    }
+
+    if inner.connectivity == 0 {
+      prove i == 0
+    } else {
+      prove Group { members: inner.members, k: inner.connectivity }.is_above(
+        network.links(),
+        inner.connectivity - 1,
+      )
+      prove not share_nothing_as_tough(inner, outer, network)
+        and not share_nothing_as_tough(outer, inner, network)
+    }
+
+    prove outer.is_tougher_part_of(inner)
+    same_members_are_as_tough(inner, outer, network)
+  }
+}
+
+proof fn same_members_are_as_tough(a: Block<Int>, b: Block<Int>, network: Network) {
+  require a.is_right(network.links()), b.is_right(network.links()), is_proper(b, network)
+  require is_within(a.members, b.members), is_within(b.members, a.members)
+  claim b.connectivity <= a.connectivity
+
+  pigeonhole(b.members, node => node, a.members)
+  prove every division: Division<Int> {
+    divides(network.links(), a.members, division) == divides(network.links(), b.members, division)
+  }
 }
 
 proof fn too_small_for_a_group(members: [Int], network: Network, floor: Int) {

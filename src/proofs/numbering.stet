@@ -67,3 +67,30 @@ proof fn complete_alike<Node: Key + Copy>(
     }
   }
 }
+
+proof fn listed_once_alike<Node: Key + Copy>(
+  names: [Node],
+  numbered: [Block<Int>],
+  found: [Block<Node>],
+) {
+  require names.all_distinct(name => name), found.size == numbered.size
+  require every at, block in numbered { is_named(block, names, found[at]) }
+  require are_listed_once(numbered)
+  claim are_listed_once(found)
+
+  prove every i, inner in found {
+    every j, outer in found {
+      if is_within(inner.members, outer.members) {
+        is_within(numbered[i].members, numbered[j].members)
+      }
+    }
+  } by {
+    within_alike(names, numbered[i].members, inner.members, numbered[j].members, outer.members)
+  }
+}
+
+// A larger group would be inside some other block that's as tough, and so would this block.
+proof fn none_can_grow<Node: Key + Copy>(blocks: [Block<Node>], links: [(Node, Node)]) {
+  require miss_nothing(blocks, links), are_listed_once(blocks)
+  claim are_maximal(blocks, links)
+}
