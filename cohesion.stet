@@ -6,6 +6,7 @@
 
 pub module
 
+// These cover src/ too, and `stet add` checks the first for whoever adds the package.
 must not panic
 must terminate
 

@@ -2,8 +2,6 @@
 // each new node short. The order only affects the speed, and which of several smallest separators
 // is found.
 
-must not panic
-
 import splitmix
 import ./network { Network }
 

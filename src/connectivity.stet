@@ -7,8 +7,6 @@
 
 part proofs/connectivity
 
-must not panic
-
 import ./anchors { Anchors }
 import ./divisions {
   Division, has_at_least, is_complete, is_separator, is_tied, splits, stay_together, stays_with,
@@ -24,7 +22,6 @@ pub data Weakness { connectivity: Size, separator: List<Int>? }
 // Returns the network's connectivity, and a separator of that size. But a separator with at most
 // `floor` nodes ends the search, so a connectivity that's no more than that may be too high.
 pub fn weakness(network: Network, floor: Int) -> Weakness {
-  claim terminates
   claim result.connectivity < max(network.size(), 1)
   claim if result.separator is some(nodes) { is_rising(nodes) }
   claim result.connectivity <= floor or withstands(network, result.connectivity)

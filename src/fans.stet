@@ -6,8 +6,6 @@
 
 part proofs/fans
 
-must not panic
-
 import ./divisions { Division, has_at_least, is_tied }
 import ./flows {
   Flow, bottleneck_is_narrow, choices, ending_adds_path, paths_tie, rerouting_moves_tip,
@@ -121,7 +119,6 @@ fn FanSearch.widen(
 ) -> Cut? {
   require is_target.size == network.size(), is_target.get(source) == false
   proved require @is_ready(network)
-  claim terminates
   claim @flow.is_fan(network, source, is_target, source)
   claim @reached.is_empty() and is_listing(@reached, @distance)
   claim match result {
@@ -216,7 +213,6 @@ fn FanSearch.measure_distances(
 ) -> Bool {
   proved require @flow.is_fan(network, source, is_target, source), missing > 0
   proved require @reached.is_empty() and is_listing(@reached, @distance)
-  claim terminates
   claim is_listing(@reached, @distance)
   claim are_layers(@reached, @distance, network, @flow.feeder, source, is_target)
   claim result == any node in @reached { is_target[node] }
@@ -282,7 +278,6 @@ fn FanSearch.add_paths(edit self, network: Network, source: Int, is_target: [Boo
   proved require is_listing(@reached, @distance)
   proved require are_layers(@reached, @distance, network, @flow.feeder, source, is_target)
   proved require any node in @reached { is_target[node] }
-  claim terminates
   claim @flow.is_fan(network, source, is_target, source) and @flow.ends.size > old @flow.ends.size
   claim is_listing(@reached, @distance)
 

@@ -63,7 +63,7 @@ test "a fan is as wide as was wanted, or as its bottleneck" (seed: u32) {
     expect Set.of(nodes).size == nodes.size
     for found in fan.paths {
       expect is_target[found[0]]
-      expect path(found + [source]).all(((a, b)) => network.has_link(a, b))
+      expect path(found + [source]).all(((a, b)) => network.neighbors[a].has(b))
     }
 
     if fan.bottleneck is some(cut) {

@@ -3,8 +3,6 @@
 
 part proofs/flows
 
-must not panic
-
 import ./divisions { Division, is_threat, is_tied }
 import ./network { Network }
 

@@ -1,7 +1,5 @@
 // An undirected graph whose nodes are numbered from 0.
 
-must not panic
-
 pub type Network { pub readonly neighbors: List<List<Int>> }
   claim every row in @neighbors { is_rising(row) }
   // A link joins two different nodes, and both of them list it.
@@ -77,13 +75,6 @@ internal fn Network.flags(self, nodes: [Int]) -> List<Bool> {
   flags
 }
 
-pub fn Network.has_link(self, a: Int, b: Int) -> Bool {
-  require 0 <= a < @size()
-  claim result == @is_linked(a, b)
-
-  has_sorted(@neighbors[a], b)
-}
-
 pub spec fn Network.is_linked(self, a: Int, b: Int) -> Bool {
   0 <= a < @size() and @neighbors[a].has(b)
 }
@@ -146,7 +137,7 @@ fn positions_among(row: [Int], members: [Int], positions: [Int]) -> List<Int> {
   found
 }
 
-internal fn has_sorted(nodes: [Int], wanted: Int) -> Bool {
+fn has_sorted(nodes: [Int], wanted: Int) -> Bool {
   proved require every j in 0..nodes.size {
     every i in 0..j { nodes[i] <= nodes[j] }
   }

@@ -9,7 +9,7 @@ test "a network has just the links that it was given" (links: List<(Node, Node)>
   network = Network.new(6, links.map(((a, b)) => (Int(a), Int(b))))
   for a in 0..6 {
     for b in 0..6 {
-      expect network.has_link(a, b) == (a != b and (links.has((a, b)) or links.has((b, a))))
+      expect network.neighbors[a].has(b) == (a != b and (links.has((a, b)) or links.has((b, a))))
     }
   }
 }
@@ -22,7 +22,9 @@ test "a part has the links among its members" (links: List<(Node, Node)>, picks:
     part = network.among(members, edit positions)
     expect part.size() == members.size
     for i, a in members {
-      for j, b in members { expect part.has_link(i, j) == network.has_link(a, b) }
+      for j, b in members {
+        expect part.neighbors[i].has(j) == network.neighbors[a].has(b)
+      }
     }
   }
 }

@@ -5,8 +5,6 @@
 
 part proofs/splitting
 
-must not panic
-
 import ./anchors { Anchors }
 import ./divisions { Division, has_at_least, is_clean, is_separator }
 import ./fans { Cut, FanSearch, count_targets, has_direct_fan }
@@ -18,7 +16,6 @@ import ./network { Network, is_listed, is_rising }
 internal fn split(network: Network, separator: [Int], floor: Size) -> List<List<Int>> {
   proved require is_separator(network, separator), is_rising(separator)
   proved require separator.size <= floor < network.size()
-  claim terminates
   claim keep_tough_groups(network, floor, result) and are_smaller_parts(result, network)
   claim share_no_group(result, network, floor)
 
