@@ -60,14 +60,7 @@ internal fn Anchors.add_all(edit self, network: Network, nodes: [Int], width: Si
   claim every node, flag in @is_anchor { flag == ((old @is_anchor)[node] or nodes.has(node)) }
   claim @is_anchor == old @is_anchor or @count_left() < (old self).count_left()
 
-  for at, node in nodes {
-    invariant @is_anchor.size == network.size()
-    invariant every other, flag in @is_anchor {
-      flag == ((old @is_anchor)[other] or nodes[..at].has(other))
-    }
-
-    invariant @is_anchor == old @is_anchor or @count_left() < (old self).count_left()
-
+  for node in nodes {
     if not @is_anchor[node] { @add(network, node, width) }
   }
 }

@@ -168,10 +168,6 @@ fn adopt(edit blocks: List<Block<Int>>, parent: Size, take children: List<Block<
       blocks[old blocks.size + at].is_placed((old children)[at], parent, depth)
     }
 
-    invariant every at, block in old blocks {
-      blocks[at].is_placed(block, block.parent, block.depth)
-    }
-
     blocks[parent].children.push(blocks.size)
     blocks.push(Block { ..child, parent, depth })
   }
@@ -194,13 +190,8 @@ fn tougher_blocks(network: Network, parent: Block<Int>, edit positions: [Int]) -
   floor = parent.connectivity
   var found = List<Block<Int>>(), pending: List<List<Int>> = [parent.members]
   while pending.pop() is some(members) {
+    // A piece is only ever replaced by smaller ones.
     decreases pending.sum(nodes => most_work(nodes.size))
-    invariant every block in found { block.is_right(network.links()) }
-    invariant every block in found { is_proper(block, network) }
-
-    invariant every block in found {
-      block.children.is_empty() and block.is_tougher_part_of(parent)
-    }
 
     invariant every group in pending {
       is_piece(group, network) and is_within(group, parent.members)

@@ -57,7 +57,6 @@ fn shrink(network: Network, edit best: Cut, floor: Int) {
   var search = FanSearch.new(network), anchors = Anchors.new(network)
   seeds = copy anchors.order[..best.separator.size]
   for index, seed in seeds {
-    invariant anchors.is_anchor.size == network.size()
     invariant every node, flag in anchors.is_anchor { flag == seeds[..index].has(node) }
     invariant best.is_real(network) and best.separator.size <= seeds.size
 
@@ -69,8 +68,6 @@ fn shrink(network: Network, edit best: Cut, floor: Int) {
     var is_near = network.flags(network.neighbors[seed])
     proof count_targets(is_near, network.neighbors[seed])
     for at, other in seeds[..index] {
-      invariant is_near.size == network.size() and has_at_least(is_near, seeds.size)
-      invariant best.is_real(network) and best.separator.size <= seeds.size
       invariant every i in 0..at { is_near.get(seeds[i]) == true }
       invariant search.is_ready(network)
         and stay_together(network, anchors.is_anchor, best.separator.size)
@@ -88,8 +85,6 @@ fn shrink(network: Network, edit best: Cut, floor: Int) {
   proof count_targets(anchors.is_anchor, seeds)
   while anchors.next() is some(node) {
     decreases anchors.count_left()
-    invariant anchors.is_anchor.size == network.size()
-      and has_at_least(anchors.is_anchor, seeds.size)
     invariant best.is_real(network) and best.separator.size <= seeds.size
     invariant search.is_ready(network)
       and stay_together(network, anchors.is_anchor, best.separator.size)

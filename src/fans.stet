@@ -7,10 +7,7 @@
 part proofs/fans
 
 import ./divisions { Division, has_at_least, is_tied }
-import ./flows {
-  Flow, bottleneck_is_narrow, choices, ending_adds_path, paths_tie, rerouting_moves_tip,
-  starts_as_fan,
-}
+import ./flows { Flow, bottleneck_is_narrow, choices, paths_tie, rerouting_moves_tip }
 import ./groups { one_is_left }
 import ./network { Network }
 
@@ -130,9 +127,9 @@ fn FanSearch.widen(
 
   @add_direct_paths(network, source, is_target, wanted)
   while @flow.ends.size < wanted {
+    // Each round adds a path, or else finds the bottleneck.
     decreases wanted - @flow.ends.size
     invariant @flow.is_fan(network, source, is_target, source)
-    invariant @reached.is_empty() and is_listing(@reached, @distance)
 
     if not @measure_distances(network, source, is_target, wanted - @flow.ends.size) {
       cut = @cut_around_reached(network)
@@ -159,7 +156,6 @@ fn FanSearch.add_direct_paths(
   proved require @flow.is_empty(network.size())
   claim @flow.is_fan(network, source, is_target, source)
 
-  proof starts_as_fan(@flow, network, source, is_target)
   for at, neighbor in network.neighbors[source] {
     invariant @flow.is_fan(network, source, is_target, source)
     invariant every node, from in @flow.feeder {
@@ -171,9 +167,7 @@ fn FanSearch.add_direct_paths(
       spec before = @flow
       @flow.reroute(neighbor, source)
       proof rerouting_moves_tip(before, @flow, network, source, is_target, source, neighbor)
-      spec rerouted = @flow
       @flow.end_at(neighbor)
-      proof ending_adds_path(rerouted, @flow, network, source, is_target, neighbor)
     }
   }
 }
@@ -346,7 +340,6 @@ fn FanSearch.follow(
       is_target,
       if at < route.size { route[at].node } else { target },
     )
-    invariant @flow.ends == old @flow.ends
     invariant every i in at..route.size {
       @flow.feeder[route[i].chosen] == (old @flow.feeder)[route[i].chosen]
     }
@@ -356,9 +349,7 @@ fn FanSearch.follow(
     proof rerouting_moves_tip(before, @flow, network, source, is_target, step.node, step.chosen)
   }
 
-  spec rerouted = @flow
   @flow.end_at(target)
-  proof ending_adds_path(rerouted, @flow, network, source, is_target, target)
 }
 
 fn FanSearch.cut_around_reached(edit self, network: Network) -> Cut {
@@ -370,15 +361,12 @@ fn FanSearch.cut_around_reached(edit self, network: Network) -> Cut {
   side = copy @reached
   var separator = List<Int>()
   for at, node in side {
-    invariant is_border(separator, side, old @distance, @distance, network)
     invariant every i in 0..at {
       every next in network.neighbors[side[i]] { @distance[next] != unreached }
     }
 
-    spec before = @distance
     for done, neighbor in network.neighbors[node] {
       invariant is_border(separator, side, old @distance, @distance, network)
-      invariant every other, d in before { d == unreached or @distance[other] != unreached }
       invariant every i in 0..done { @distance[network.neighbors[node][i]] != unreached }
 
       if @distance[neighbor] != unreached { continue }

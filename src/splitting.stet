@@ -63,7 +63,6 @@ fn parts_around(network: Network, cuts: [Cut], floor: Size) -> List<List<Int>> {
   var is_shed = List.filled(network.size(), false), parts = List<List<Int>>()
   for done, cut in cuts {
     invariant is_shed.size == network.size() and parts.size == done
-    invariant every i, part in parts { is_around(part, cuts[i]) }
     invariant every node, flag in is_shed {
       flag == any i in 0..done { cuts[i].side.has(node) }
     }
@@ -80,12 +79,9 @@ fn parts_around(network: Network, cuts: [Cut], floor: Size) -> List<List<Int>> {
 
     spec before = is_shed
     for at, node in cut.side {
-      invariant is_shed.size == network.size()
       invariant every other, flag in is_shed {
         flag == (before[other] or cut.side[..at].has(other))
       }
-
-      invariant every other in cut.side[..at] { 0 <= other < network.size() }
 
       is_shed[node] = true
     }
@@ -98,13 +94,7 @@ fn parts_around(network: Network, cuts: [Cut], floor: Size) -> List<List<Int>> {
 
   rest = nodes_marked(is_shed, false)
   proof groups_are_in_range(network, floor)
-  prove every group: Group<Int> {
-    if group.is_above(network.links(), floor) {
-      group.is_in_one_of(parts) or is_within(group.members, rest)
-    }
-  }
 
-  prove is_shed[cuts[0].side[0]]
   proof cuts_are_few(cuts, network, floor)
   parts.push(rest)
   proof parts_share_no_group(cuts, parts, network, floor)
@@ -180,8 +170,9 @@ fn shed_fringe(network: Network, floor: Size) -> List<Cut> {
   proof count_targets(anchors.is_anchor, seeds)
   while anchors.next() is some(node) {
     decreases anchors.count_left()
-    invariant search.is_ready(network) and anchors.is_anchor.size == network.size()
     invariant has_at_least(anchors.is_anchor, width)
+
+    // All the nodes of the cuts so far are anchors.
     invariant are_small_cuts(cuts, network, floor) and are_flagged(cuts, anchors.is_anchor)
 
     is_held = has_direct_fan(network, node, anchors.is_anchor, width)
@@ -208,7 +199,6 @@ fn sides(network: Network, separator: [Int]) -> List<Cut> {
   var is_placed = network.flags(separator), cuts = List<Cut>()
   for start in 0..network.size() {
     invariant are_small_cuts(cuts, network, separator.size) and are_flagged(cuts, is_placed)
-    invariant are_whole_sides(is_placed, network, separator)
     invariant every cut in cuts {
       every node in cut.side { not separator.has(node) }
     }
@@ -239,11 +229,6 @@ fn spread(network: Network, start: Int, edit is_marked: [Bool]) -> List<Int> {
   is_marked[start] = true
   while at < reached.size {
     decreases network.size() - at
-    invariant has_spread(reached, network, start, old is_marked, is_marked)
-      and 0 <= at <= reached.size
-    invariant every i in 0..at {
-      every next in network.neighbors[reached[i]] { is_marked[next] }
-    }
 
     proof pigeonhole_in_range(reached, node => node, 0, network.size())
     spec earlier = reached

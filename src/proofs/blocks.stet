@@ -26,7 +26,8 @@ spec fn is_proper(block: Block<Int>, network: Network) -> Bool {
     and block.members.size <= network.size()
 }
 
-// What's true of the blocks when the first `searched` of them have their children.
+// What's true of the blocks when the first `searched` of them have their children. A tough group is
+// followed down the hierarchy until it's in a block that's as tough.
 spec fn is_hierarchy(blocks: [Block<Int>], network: Network, searched: Int) -> Bool {
   0 <= searched <= blocks.size
     and blocks.size > 0
@@ -188,30 +189,6 @@ proof fn still_only_nested(
   require overlap_by_nesting(before, network, at),
     are_all_apart(children, [], network, before[at].connectivity)
   claim overlap_by_nesting(after, network, at + 1)
-
-  prove every j, later in after {
-    every i in 0..j {
-      (i <= at and later.is_tougher_part_of(after[i]))
-        or share_nothing_as_tough(after[i], later, network)
-    }
-  } by {
-    if j < before.size {
-      prove (i < at and before[j].is_tougher_part_of(before[i]))
-        or share_nothing_as_tough(before[i], before[j], network)
-    } else if i >= before.size {
-      prove are_apart(
-        children[i - before.size].members,
-        children[j - before.size].members,
-        network,
-        before[at].connectivity,
-      )
-    } else {
-      prove later.is_tougher_part_of(before[at])
-      prove i == at
-        or (i < at and before[at].is_tougher_part_of(before[i]))
-        or share_nothing_as_tough(before[i], before[at], network)
-    }
-  }
 }
 
 proof fn none_is_repeated(blocks: [Block<Int>], network: Network) {
@@ -225,14 +202,13 @@ proof fn none_is_repeated(blocks: [Block<Int>], network: Network) {
       }
     }
   } by {
+    // The first block has every node.
     if i == 0 {
       prove every node in outer.members { inner.members[node] == node and inner.members.has(node) }
-      prove outer.connectivity > 0
     }
 
-    if inner.connectivity == 0 {
-      prove i == 0
-    } else {
+    // The inner block is itself a group that they share.
+    if inner.connectivity > 0 {
       prove Group { members: inner.members, k: inner.connectivity }.is_above(
         network.links(),
         inner.connectivity - 1,
@@ -241,7 +217,7 @@ proof fn none_is_repeated(blocks: [Block<Int>], network: Network) {
         and not share_nothing_as_tough(outer, inner, network)
     }
 
-    prove outer.is_tougher_part_of(inner)
+    // That only leaves an outer block that's a tougher part of the inner one.
     same_members_are_as_tough(inner, outer, network)
   }
 }
@@ -335,6 +311,4 @@ proof fn parts_are_less_work(
   prove every nodes in narrowed { most_work(nodes.size) <= most_work(members.size - 1) } by {
     more_nodes_more_work(nodes.size, members.size - 1)
   }
-
-  prove narrowed.sum(nodes => most_work(nodes.size)) <= narrowed.size * most_work(members.size - 1)
 }

@@ -55,8 +55,6 @@ proof fn layers_grow(
   spec after = distance.with_item_at(next, distance[reached[at]] + 1)
   claim is_listing(reached + [next], after)
   claim are_layers(reached + [next], after, network, feeder, source, is_target)
-
-  prove can_step(network, feeder, reached[at], next)
 }
 
 // Each step from the node leads to one that has been reached.

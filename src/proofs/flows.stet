@@ -3,14 +3,6 @@
 
 part of flows
 
-pub proof fn starts_as_fan(flow: Flow, network: Network, source: Int, is_target: [Bool]) {
-  require flow.is_empty(network.size()), is_target.size == network.size()
-  require is_target.get(source) == false
-  claim flow.is_fan(network, source, is_target, source)
-
-  count_differs_at(flow.feeder, source, from => from == source, _ => false)
-}
-
 // The unfinished path takes over `chosen`, and so the node that fed it becomes the tip.
 pub proof fn rerouting_moves_tip(
   before: Flow,
@@ -25,19 +17,6 @@ pub proof fn rerouting_moves_tip(
   require choices(network, tip).has(chosen), before.feeder[chosen] != source
   require after.feeder == before.feeder.with_item_at(chosen, tip), after.ends == before.ends
   claim after.is_fan(network, source, is_target, before.feeder[chosen])
-}
-
-pub proof fn ending_adds_path(
-  before: Flow,
-  after: Flow,
-  network: Network,
-  source: Int,
-  is_target: [Bool],
-  tip: Int,
-) {
-  require before.is_fan(network, source, is_target, tip), is_target[tip]
-  require after.feeder == before.feeder, after.ends == before.ends + [tip]
-  claim after.is_fan(network, source, is_target, source)
 }
 
 // Fewer than k nodes can't block k paths. Otherwise, count the nodes that are removed or on the far
@@ -87,7 +66,6 @@ pub proof fn bottleneck_is_narrow(
   claim around.size <= flow.ends.size
 
   starts = range_list(0, network.size()).filter(node => flow.feeder[node] == source)
-  starts_are_counted(flow.feeder, source)
   prove every node in 0..network.size() {
     range_list(0, network.size())[node] == node
       and starts.has(node) == (flow.feeder[node] == source)
@@ -100,12 +78,6 @@ pub proof fn bottleneck_is_narrow(
     flow.feeder[node]
   })
 
-  prove keys.all_distinct(key => key) and not keys.has(source)
   prove every key in keys { side.has(key) or starts.map(node => -1 - node).has(key) }
   pigeonhole(keys + [source], key => key, side + starts.map(node => -1 - node))
-}
-
-proof fn starts_are_counted(feeder: [Int], source: Int) {
-  claim range_list(0, feeder.size).filter(node => feeder[node] == source).size
-    == feeder.count(from => from == source)
 }

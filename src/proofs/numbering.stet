@@ -84,8 +84,6 @@ proof fn listed_once_alike<Node: Key + Copy>(
         is_within(numbered[i].members, numbered[j].members)
       }
     }
-  } by {
-    within_alike(names, numbered[i].members, inner.members, numbered[j].members, outer.members)
   }
 }
 

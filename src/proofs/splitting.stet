@@ -118,7 +118,6 @@ proof fn part_is_smaller(network: Network, cut: Cut, part: [Int]) {
 
   claim is_rising(part) and network.has_nodes(part) and part.size < network.size()
 
-  permutation_distinct(part, cut.side + cut.separator, node => node)
   pigeonhole_in_range(part, node => node, 0, network.size())
 }
 
@@ -182,7 +181,6 @@ proof fn parts_share_no_group(cuts: [Cut], parts: [List<Int>], network: Network,
   prove every j, later in parts {
     every i in 0..j { are_apart(parts[i], later, network, floor) }
   } by {
-    prove every node in parts[i] { not later.has(node) or cuts[i].separator.has(node) }
     small_overlap_is_apart(parts[i], later, cuts[i].separator, network, floor)
   }
 }
