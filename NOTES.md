@@ -13,6 +13,9 @@
 4. No tough group is missed: a group with connectivity k is inside a block that has at least k.
 5. A block is as large as it can be without getting weaker, and is listed only once.
 6. A node's level is the highest connectivity of any block that has it.
+7. A call always ends, and never panics.
+8. A program that adds the package can be proved and released. So no `pub` function may have a
+   `proved require`: make it `internal`.
 
 ## Other rules
 - A network with no nodes has one empty block. It, and a network of one node, has connectivity 0 and

@@ -77,20 +77,29 @@ To add it to your program, run `stet add PATH_TO_THIS_FOLDER local/cohesion`. It
 | `depth` | How many blocks it's nested in |
 
 ## What's proved
-These hold for any links, whenever `find_blocks` returns:
+These hold for any links:
+- A call always ends, and never panics, unless it runs out of memory.
 - A block with connectivity k stays connected after any fewer than k of its nodes are removed.
 - Its separator has k of its members and really splits it. It only lacks one if all its members are linked to each other.
 - The first block has every node. Each other block is inside its parent, and is strictly tougher.
-- No tough group is missed. If more than k nodes stay connected after any fewer than k are removed, they're inside a block with a connectivity of at least k.
+- No tough group is missed. If more than k nodes stay connected after any fewer than k are removed, and k is at least 1, they're inside a block with a connectivity of at least k.
+- A block is as large as it can be: adding any nodes to it would lower its connectivity. No two blocks have the same members.
+- All the blocks of one depth come before those of the next, and in the order of their parents.
 - A node's level and depth are the highest among the blocks that have it.
 
-The search for paths and cuts isn't proved. Instead, what it finds is **checked on every call**, by code that is, and a failed check panics. The first, second and fourth rules rest on those checks. The proofs are run for nodes that are Ints or Texts. The claims are on `find_blocks` in cohesion.stet, and src/groups.stet defines their terms.
+The claims are on `find_blocks` in cohesion.stet, and src/groups.stet defines their terms. They cover the search for paths and cuts too, so nothing rests on a check at run time.
+
+The proofs are run for nodes that are Ints or Texts, and take Stet's standard library as correct. They don't say how long a call takes.
+
+`stet add` proves again that nothing can panic, which can take a minute. It still reports "10 loops that may not terminate", since it doesn't read the claims that show that they end. `stet prove deps` proves those, and all the others, in your own project.
 
 ## What's only tested
-- That a call always ends, and never panics.
-- That each block is as large as it can be and is listed once, and the order of blocks and members.
+- The order of a block's members, its separator and its children, and of `levels` and `depths`. Also that `children` has no repeats.
+- That the order of the links doesn't change the groups.
+- That the example above prints what's shown, and the right tree for other links.
+- That a program which adds the package can be proved and run, with nodes of several types.
 
-The tests compare the blocks with a model that tries every set of nodes, on all networks of up to 5 nodes and on random ones of up to 12. Larger ones get lighter checks.
+The tests also compare the blocks with a model that tries every set of nodes, on all networks of up to 5 nodes and on random ones of up to 12. Larger ones get lighter checks.
 
 ## Speed
 These times are from test/large.stet with the argument 200000, on one core. That whole run needs 120 MB.
@@ -100,10 +109,10 @@ These times are from test/large.stet with the argument 200000, on one core. That
 | A grid | 200,000 | 400,000 | 1 | 0.1 s |
 | Overlapping teams, as of a paper's authors | 266,000 | 1,400,000 | 41,037 | 3 s |
 | Random, sparse | 200,000 | 1,000,000 | 7 | 3 s |
-| Small cliques, loosely joined | 200,000 | 550,000 | 33,333 | 9 s |
-| Random, dense, with a connectivity of about 300 | 894 | 200,000 | 5 | 11 s |
-| Points in a square, linked to those nearby | 100,000 | 659,000 | 4,138 | 58 s |
+| Random, dense, with a connectivity of about 300 | 894 | 200,000 | 5 | 10 s |
+| Small cliques, loosely joined | 200,000 | 550,000 | 33,333 | 11 s |
+| Points in a square, linked to those nearby | 100,000 | 659,000 | 4,138 | 50 s |
 
-A block with connectivity k takes up to k²/2 searches for k paths, besides at most one for each member. So a connectivity in the hundreds costs more than size does.
+**Clustered networks are the slowest for their size, and 100,000 nodes is about their practical limit.** In the last row, random points in a unit square are linked if they're within 0.0065 of each other. At that many links for each node, the time grows roughly with the square of the size, and faster once it's large: 2 s for 15,000 points, about a minute for 100,000, and nearly six minutes for 200,000.
 
-Clustered networks are the slowest for their size, such as places that are linked when they're near each other. Their time grows almost with the square of their size: 2 s for 15,000 points, and a minute for 100,000. That's about the practical limit for them.
+A block with connectivity k takes up to k²/2 searches for k paths, besides at most one for each member. So a connectivity in the hundreds is costly too, even in a small network.
