@@ -15,7 +15,7 @@
 6. A node's level is the highest connectivity of any block that has it.
 7. A call always ends, and never panics.
 8. A program that adds the package can be proved and released. So no `pub` function may have a
-   `proved require`: make it `internal`.
+   `proved require`: make it `internal`. And `must not panic` has to stay in proved.stet.
 
 ## Other rules
 - A network with no nodes has one empty block. It, and a network of one node, has connectivity 0 and

@@ -91,13 +91,13 @@ The claims are on `find_blocks` in cohesion.stet, and src/groups.stet defines th
 
 The proofs are run for nodes that are Ints or Texts, and take Stet's standard library as correct. They don't say how long a call takes.
 
-`stet add` proves again that nothing can panic, which can take a minute. It still reports "10 loops that may not terminate", since it doesn't read the claims that show that they end. `stet prove deps` proves those, and all the others, in your own project.
+`stet add` still reports unproved guards and loops that may not terminate, since it counts them without reading the claims. The first rule above covers them all, and `stet prove deps` proves it and the others again in your own project. But a claim of your own can't build on them yet, since `stet prove` then fails on a step inside the package.
 
 ## What's only tested
 - The order of a block's members, its separator and its children, and of `levels` and `depths`. Also that `children` has no repeats.
 - That the order of the links doesn't change the groups.
 - That the example above prints what's shown, and the right tree for other links.
-- That a program which adds the package can be proved and run, with nodes of several types.
+- That a program which adds the package can be proved and released, with nodes of several types.
 
 The tests also compare the blocks with a model that tries every set of nodes, on all networks of up to 5 nodes and on random ones of up to 12. Larger ones get lighter checks.
 

@@ -6,10 +6,6 @@
 
 pub module
 
-// These cover src/ too, and `stet add` checks the first for whoever adds the package.
-must not panic
-must terminate
-
 import ./src/blocks { are_breadth_first, are_listed_once, are_maximal, are_nested, miss_nothing }
 import ./src/levels { are_highest, highest }
 import ./src/numbering { are_the_nodes, named_blocks }

@@ -1,6 +1,11 @@
 // A generic function's claims are only proved for the types that something calls it with. This file
 // has no "pub module" line, so the package's users can't import it.
 
+// These cover the whole package. In any file that users import, the first would make their releases
+// prove the package's insides again, which fails (test/importer.sh).
+must not panic
+must terminate
+
 import ./cohesion { Hierarchy, find_blocks }
 
 pub fn blocks_of_ints(links: [(Int, Int)], nodes: [Int]) -> Hierarchy<Int> {

@@ -37,7 +37,7 @@ pub spec fn keep_tough_groups(network: Network, floor: Int, parts: [List<Int>]) 
 pub spec fn are_apart(a: [Int], b: [Int], network: Network, floor: Int) -> Bool {
   every group: Group<Int> {
     if group.is_above(network.links(), floor) {
-      not (is_within(group.members, a) and is_within(group.members, b))
+      any node in group.members { not (a.has(node) and b.has(node)) }
     }
   }
 }

@@ -1,7 +1,7 @@
 #!/bin/sh
-# Adds the package to a new program, as a user would, and checks that the program can be proved and
-# run. The package's own proofs don't show that. For instance, a `proved require` on any `pub`
-# function makes each user prove the package's insides again, and that fails.
+# Adds the package to a new program, as a user would, and checks that the program can be released.
+# The package's own proofs don't show that. A `proved require` on a `pub` function, or a `must not
+# panic` in a file that users import, makes them prove the package's insides again, and that fails.
 set -eu
 
 package=$PWD
@@ -11,11 +11,7 @@ cd "$folder"
 stet new app tool empty > /dev/null
 cd app
 
-stet add "$package" local/cohesion | tee ../added
-if grep -q 'panic' ../added; then
-  echo "users shouldn't be told of anything that could panic" >&2
-  exit 1
-fi
+stet add "$package" local/cohesion
 
 cat > src/main.stet <<'END'
 import local/cohesion
@@ -36,4 +32,5 @@ fn main() {
 END
 
 stet prove
-test "$(stet run src/main.stet)" = "[1, 1, 1, 1]"
+stet release
+test "$(out/main)" = "[1, 1, 1, 1]"
