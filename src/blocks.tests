@@ -81,3 +81,35 @@ test "no block is repeated, or could be larger" (seed: u32) {
     }
   }
 }
+
+// Looks for the children of the whole network. Returns them, and how many times over it had to read
+// the network's nodes, which is a measure of the time that doesn't depend on the machine.
+fn children_and_passes(size: Size, links: [(Int, Int)]) -> (List<List<Int>>, Int) {
+  network = Network.new(size, links)
+  floor = weakness(network, 0).connectivity
+  var children = List<List<Int>>(), pending: List<List<Int>> = [network.nodes()]
+  var positions = List.filled(size, 0), nodes_read = 0
+  while pending.pop() is some(members) {
+    nodes_read += members.size
+    match take examine(network, members, floor, edit positions) {
+      :tough(block) => children.push(block.members)
+      :parts(parts) => pending.append(parts)
+    }
+  }
+
+  (children.sorted(), nodes_read / size)
+}
+
+// Only the cliques at the two ends hang on as few as two links, until those are gone.
+test "a row of cliques, each linked to the next two, doesn't take a pass for each" {
+  cliques = List.filled_by(300, i => List.filled_by(5, j => 5 * i + j))
+  var links = cliques.flat_map(nodes => clique(nodes))
+  for i in 1..cliques.size {
+    links.push((cliques[i][0], cliques[i - 1][1]))
+    if i >= 2 { links.push((cliques[i][2], cliques[i - 2][3])) }
+  }
+
+  (children, passes) = children_and_passes(1500, links)
+  expect children == cliques
+  expect passes <= 25
+}
