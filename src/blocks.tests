@@ -1,6 +1,6 @@
 import random
 import ../tests/model { Model, set_of }
-import ../tests/samples { any_links, clique, path }
+import ../tests/samples { any_links, clique, dominoes, path }
 
 fn outline(size: Size, links: [(Int, Int)]) -> List<Text> {
   all_blocks(Network.new(size, links)).map(block => "{block.connectivity}: {block.members}")
@@ -111,5 +111,14 @@ test "a row of cliques, each linked to the next two, doesn't take a pass for eac
 
   (children, passes) = children_and_passes(1500, links)
   expect children == cliques
+  expect passes <= 25
+}
+
+test "groups that fall like dominoes are all found in a few passes" (seed: u32) {
+  set_time_limit(120s)
+  var rng = random.new(seed)
+  sample = dominoes(edit rng, 200)
+  (children, passes) = children_and_passes(sample.size, sample.links)
+  expect children == sample.groups
   expect passes <= 25
 }

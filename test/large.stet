@@ -61,6 +61,18 @@ fn villages(count: Int) -> Links {
   links
 }
 
+// Cliques of five in a row, each with a link to the next two. They come off one at a time.
+fn braid(count: Int) -> Links {
+  var links = Links()
+  for i in 0..count {
+    add_clique(edit links, List.filled_by(5, j => 5 * i + j))
+    if i >= 1 { links.push((5 * i, 5 * (i - 1) + 1)) }
+    if i >= 2 { links.push((5 * i + 2, 5 * (i - 2) + 3)) }
+  }
+
+  links
+}
+
 fn scattered(size: Int, count: Int) -> Links {
   var rng = random.new(3)
   List.filled_by(count, _ => (rng.below(size), rng.below(size)))
@@ -154,6 +166,7 @@ fn main() {
   check("tree", tree(size), [(1, 1)])
   check("chain", chain(size / 4), [(2, 1), (5, size / 4)])
   check("windmill", windmill(size / 3), [(1, 1), (3, size / 3)])
+  check("braid", braid(size / 5), [(2, 1), (4, size / 5)])
 
   village_count = size / 12 * 2
   cliques =

@@ -56,3 +56,28 @@ pub fn any_links(edit rng: random.Rng, size: Int) -> List<(Int, Int)> {
 pub fn ring(size: Int, reach: Int) -> List<(Int, Int)> {
   List.filled_by(size * reach, i => (i / reach, (i / reach + i % reach + 1) % size))
 }
+
+pub data Dominoes { size: Int, links: List<(Int, Int)>, groups: List<List<Int>> }
+
+// A row of tough groups that can only be cut off one after another, since each is held by the ones
+// next to it. The groups are cliques or thick rings, of mixed sizes. They may also each have a link
+// to a core, which is either a few hubs or a large, loose network, and is then the first group.
+pub fn dominoes(edit rng: random.Rng, count: Int) -> Dominoes {
+  core_size = [0, 8, 4 * count][rng.below(3)]
+  core = List.filled_by(core_size, node => node)
+  var links = ring(core_size, 2), size = core_size, row = List<List<Int>>()
+  for node in core { links.push((node, rng.below(core_size))) }
+
+  held_by = if core_size == 0 { rng.between(2, 3) } else { rng.between(1, 2) }
+  largest = rng.between(7, 16)
+  for i in 0..count {
+    group = List.filled_by(rng.between(7, largest), j => size + j)
+    links.append(ring(group.size, 3).map(((a, b)) => (group[a], group[b])))
+    for back in 1..=min(held_by, i) { links.push((group[back], row[i - back][3 + back])) }
+    if core_size > 0 { links.push((group[0], rng.below(core_size))) }
+    size += group.size
+    row.push(group)
+  }
+
+  Dominoes { size, links, groups: if core_size > 0 { [core] + row } else { row } }
+}
