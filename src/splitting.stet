@@ -6,10 +6,14 @@
 part proofs/splitting
 
 import ./anchors { Anchors }
-import ./divisions { Division, has_at_least, is_clean, is_separator }
-import ./fans { Cut, FanSearch, count_targets, has_direct_fan }
-import ./groups { Group, divides, is_within, member_has_k_neighbors, members_are_linked }
+import ./divisions { Division, is_clean, is_separator }
+import ./fans { Cut, FanSearch, has_direct_fan }
+import ./groups {
+  Group, divides, is_within, member_has_k_neighbors, members_are_linked, one_is_left,
+}
 import ./network { Network, is_listed, is_rising }
+import ./patches { Patch, are_left }
+import ./renaming { is_renaming, renamed }
 
 // Given a separator of at most `floor` nodes, returns smaller parts of the network, each in rising
 // order. Every group whose connectivity is above `floor` is in exactly one of them.
@@ -55,27 +59,57 @@ pub spec fn are_smaller_parts(parts: [List<Int>], network: Network) -> Bool {
 }
 
 // Returns each cut's side with its separator, and then the nodes that are on none of those sides.
+//
+// Shedding one side can leave the next hanging on a few nodes, and so on all through a network. A
+// pass for each would take quadratic time, so this also sheds what it finds near each part.
 fn parts_around(network: Network, cuts: [Cut], floor: Size) -> List<List<Int>> {
-  proved require are_small_cuts(cuts, network, floor), cuts.size > 0
+  proved require are_small_cuts(cuts, network, floor), cuts.size > 0, floor < network.size()
+  proved require every cut in cuts { cut.is_real(network) }
   claim keep_tough_groups(network, floor, result) and are_smaller_parts(result, network)
   claim share_no_group(result, network, floor)
 
   var is_shed = List.filled(network.size(), false), parts = List<List<Int>>()
+  shed(network, cuts, floor, edit is_shed, edit parts)
+
+  var budget: Size = 0, at = 0
+  for row in network.neighbors { budget = min(budget + row.size, Size.max_items()) }
+  while at < parts.size {
+    decreases network.size() - at
+    invariant is_shedding(parts, is_shed, network, floor) and parts.size > 0
+
+    // The more parts there are, the less each gets, so they read the network only a few times in
+    // all. When that's too little to find the next side, a fair share has been shed already.
+    patch = Patch.around(parts[at], network, is_shed, budget / (parts.size + least_shares))
+    exposed = cuts_in(patch, floor)
+    proof patch_cuts_can_go(patch, exposed, network, is_shed, floor)
+    shed(network, exposed, floor, edit is_shed, edit parts)
+    at += 1
+  }
+
+  rest = nodes_marked(is_shed, false)
+  proof rest_is_the_last_part(parts, rest, is_shed, network, floor)
+  parts.push(rest)
+  parts
+}
+
+// A patch gets at most one link in this many, or it could cost as much as a whole pass.
+const least_shares = 16
+
+// Marks each cut's side as shed, and adds it to the parts with its separator.
+fn shed(
+  network: Network,
+  cuts: [Cut],
+  floor: Size,
+  edit is_shed: [Bool],
+  edit parts: List<List<Int>>,
+) {
+  proved require is_shedding(parts, is_shed, network, floor), keep_clear(cuts)
+  proved require every cut in cuts { can_go(cut, network, is_shed, floor) }
+  claim is_shedding(parts, is_shed, network, floor) and parts.size == old parts.size + cuts.size
+
   for done, cut in cuts {
-    invariant is_shed.size == network.size() and parts.size == done
-    invariant every node, flag in is_shed {
-      flag == any i in 0..done { cuts[i].side.has(node) }
-    }
-
-    invariant every part in parts {
-      is_rising(part) and network.has_nodes(part) and part.size < network.size()
-    }
-
-    invariant every group: Group<Int> {
-      if group.is_above(network.links(), floor) {
-        group.is_in_one_of(parts) or every node in group.members { is_shed.get(node) != true }
-      }
-    }
+    invariant is_shedding(parts, is_shed, network, floor) and parts.size == old parts.size + done
+    invariant every i in done..cuts.size { can_go(cuts[i], network, is_shed, floor) }
 
     spec before = is_shed
     for at, node in cut.side {
@@ -87,18 +121,9 @@ fn parts_around(network: Network, cuts: [Cut], floor: Size) -> List<List<Int>> {
     }
 
     part = (cut.side + cut.separator).sorted()
-    proof part_is_smaller(network, cut, part)
-    proof cut_keeps_groups(network, cut, floor, part)
+    proof still_shedding(parts, part, cut, before, is_shed, network, floor)
     parts.push(part)
   }
-
-  rest = nodes_marked(is_shed, false)
-  proof groups_are_in_range(network, floor)
-
-  proof cuts_are_few(cuts, network, floor)
-  parts.push(rest)
-  proof parts_share_no_group(cuts, parts, network, floor)
-  parts
 }
 
 // Drops each node that has at most `floor` neighbors, until there are none, and returns the rest in
@@ -161,16 +186,51 @@ fn nodes_marked(flags: [Bool], mark: Bool) -> List<Int> {
 // to be large, so splitting at one separator is then good progress.
 fn shed_fringe(network: Network, floor: Size) -> List<Cut> {
   proved require floor < network.size()
+  claim are_small_cuts(result, network, floor) and every cut in result { cut.is_real(network) }
+
+  var anchors = Anchors.new(network)
+  seeds = copy anchors.order[..floor + 1]
+  anchors.add_all(network, seeds, floor + 1)
+  cuts = cuts_from(anchors, network, floor)
+  prove every cut in cuts { cut.is_real(network) } by { one_is_left(seeds, cut.separator) }
+  cuts
+}
+
+// Finds cuts that keep nodes from the patch's rim, and returns them in the whole network's nodes.
+fn cuts_in(patch: Patch, floor: Size) -> List<Cut> {
+  proved require patch.names.size == patch.network.size(), patch.network.has_nodes(patch.rim)
+  proved require floor < Size.max_items()
+  claim any inner: List<Cut> { are_named_cuts(inner, patch, floor, result) }
+
+  var anchors = Anchors.new(patch.network)
+  anchors.add_all(patch.network, patch.rim, floor + 1)
+  inner = cuts_from(anchors, patch.network, floor)
+  named = inner.map(cut => Cut {
+    separator: renamed(cut.separator, patch.names),
+    side: renamed(cut.side, patch.names),
+  })
+
+  prove are_named_cuts(inner, patch, floor, named)
+  named
+}
+
+// Makes each other node an anchor in turn, and returns the cuts that kept some from the anchors.
+fn cuts_from(take first: Anchors, network: Network, floor: Size) -> List<Cut> {
+  proved require first.is_anchor.size == network.size(), floor < Size.max_items()
   claim are_small_cuts(result, network, floor)
+  claim every cut in result {
+    every node in cut.side { not (old first.is_anchor)[node] }
+  }
 
   width = floor + 1
-  var search = FanSearch.new(network), anchors = Anchors.new(network), cuts = List<Cut>()
-  seeds = copy anchors.order[..width]
-  anchors.add_all(network, seeds, width)
-  proof count_targets(anchors.is_anchor, seeds)
+  var search = FanSearch.new(network), anchors = first, cuts = List<Cut>()
   while anchors.next() is some(node) {
     decreases anchors.count_left()
-    invariant has_at_least(anchors.is_anchor, width)
+    invariant anchors.is_anchor.size == network.size()
+    invariant every other, flag in old first.is_anchor { anchors.is_anchor[other] or not flag }
+    invariant every cut in cuts {
+      every other in cut.side { not (old first.is_anchor)[other] }
+    }
 
     // All the nodes of the cuts so far are anchors.
     invariant are_small_cuts(cuts, network, floor) and are_flagged(cuts, anchors.is_anchor)
@@ -195,12 +255,13 @@ fn shed_fringe(network: Network, floor: Size) -> List<Cut> {
 fn sides(network: Network, separator: [Int]) -> List<Cut> {
   proved require is_separator(network, separator), is_rising(separator)
   claim result.size > 0 and are_small_cuts(result, network, separator.size)
+  claim every cut in result { cut.is_real(network) }
 
   var is_placed = network.flags(separator), cuts = List<Cut>()
   for start in 0..network.size() {
     invariant are_small_cuts(cuts, network, separator.size) and are_flagged(cuts, is_placed)
     invariant every cut in cuts {
-      every node in cut.side { not separator.has(node) }
+      cut.is_real(network) and every node in cut.side { not separator.has(node) }
     }
 
     invariant cuts.size > 0

@@ -18,29 +18,6 @@ pub proof fn groups_are_in_range(network: Network, floor: Int) {
   }
 }
 
-proof fn cut_keeps_groups(network: Network, cut: Cut, floor: Int, part: [Int]) {
-  require network.has_nodes(part)
-  require cut.separator.size <= floor, every node in cut.separator { not cut.side.has(node) }
-  require every node: Int {
-    part.has(node) == (cut.side.has(node) or cut.separator.has(node))
-  }
-
-  require every node in cut.side {
-    0 <= node < network.size() and is_within(network.neighbors[node], part)
-  }
-
-  claim every group: Group<Int> {
-    if group.is_above(network.links(), floor) and any node in group.members { cut.side.has(node) } {
-      is_within(group.members, part)
-    }
-  } by {
-    prove not divides(network.links(), group.members, Division {
-      removed: cut.separator,
-      side: cut.side,
-    })
-  }
-}
-
 proof fn weak_node_can_go(network: Network, floor: Int, is_kept: [Bool], node: Int) {
   require is_kept.size == network.size(), 0 <= node < network.size()
   require flag_tough_groups(network, floor, is_kept)
@@ -71,14 +48,17 @@ proof fn dropping_costs_one_link(network: Network, is_kept: [Bool], node: Int) {
   }
 }
 
-// Each cut splits the network with at most `floor` nodes, and keeps clear of the earlier sides.
 spec fn are_small_cuts(cuts: [Cut], network: Network, floor: Int) -> Bool {
-  (every cut in cuts { cut.is_real(network) and cut.separator.size <= floor })
-    and every j, later in cuts {
-      every i in 0..j {
-        every node in cuts[i].side { not later.side.has(node) and not later.separator.has(node) }
-      }
+  keep_clear(cuts) and every cut in cuts { cut.is_sealed(network) and cut.separator.size <= floor }
+}
+
+// No cut has a node of an earlier one's side.
+spec fn keep_clear(cuts: [Cut]) -> Bool {
+  every j, later in cuts {
+    every i in 0..j {
+      every node in cuts[i].side { not later.side.has(node) and not later.separator.has(node) }
     }
+  }
 }
 
 spec fn are_flagged(cuts: [Cut], flags: [Bool]) -> Bool {
@@ -98,27 +78,9 @@ proof fn cut_is_clear(
   is_anchor: [Bool],
 ) {
   require are_small_cuts(cuts, network, floor), are_flagged(cuts, is_anchor)
-  require cut.is_real(network), cut.is_tight(network), cut.separator.size <= floor
+  require cut.is_tight(network), cut.separator.size <= floor
   require cut.blocks(network, source, is_anchor)
   claim are_small_cuts(cuts + [cut], network, floor)
-}
-
-proof fn cuts_are_few(cuts: [Cut], network: Network, floor: Int) {
-  require are_small_cuts(cuts, network, floor)
-  claim cuts.size <= network.size()
-
-  pigeonhole_in_range(cuts, cut => cut.side.first() else -1, 0, network.size())
-}
-
-proof fn part_is_smaller(network: Network, cut: Cut, part: [Int]) {
-  require cut.is_real(network), is_permutation(part, cut.side + cut.separator)
-  require every j in 0..part.size {
-    every i in 0..j { part[i] <= part[j] }
-  }
-
-  claim is_rising(part) and network.has_nodes(part) and part.size < network.size()
-
-  pigeonhole_in_range(part, node => node, 0, network.size())
 }
 
 // The flagged nodes are the separator, and some of the sides that it leaves, in full.
@@ -164,37 +126,142 @@ proof fn side_is_a_cut(network: Network, start: Int, cut: Cut, before: [Bool], a
   claim cut.is_real(network) and are_whole_sides(after, network, cut.separator)
 }
 
-spec fn is_around(part: [Int], cut: Cut) -> Bool {
-  every node in part { cut.side.has(node) or cut.separator.has(node) }
+// The parts have every tough group that has lost a node, and no other.
+spec fn is_shedding(parts: [List<Int>], is_shed: [Bool], network: Network, floor: Int) -> Bool {
+  is_shed.size == network.size()
+    and parts.size <= is_shed.count(flag => flag)
+    and are_smaller_parts(parts, network)
+    and share_no_group(parts, network, floor)
+    and every group: Group<Int> {
+      if group.is_above(network.links(), floor) {
+        group.is_in_one_of(parts) == has_lost_one(group, is_shed)
+      }
+    }
 }
 
-// Two parts only overlap in the earlier one's separator, which is too small to hold a tough group.
-proof fn parts_share_no_group(cuts: [Cut], parts: [List<Int>], network: Network, floor: Int) {
-  require are_small_cuts(cuts, network, floor), parts.size == cuts.size + 1
-  require every part in parts { network.has_nodes(part) }
-  require every i, cut in cuts {
-    is_around(parts[i], cut) and every node in cut.side { not parts[cuts.size].has(node) }
-  }
-
-  claim share_no_group(parts, network, floor)
-
-  prove every j, later in parts {
-    every i in 0..j { are_apart(parts[i], later, network, floor) }
-  } by {
-    small_overlap_is_apart(parts[i], later, cuts[i].separator, network, floor)
-  }
+spec fn has_lost_one(group: Group<Int>, is_shed: [Bool]) -> Bool {
+  any node in group.members { is_shed.get(node) == true }
 }
 
-proof fn small_overlap_is_apart(a: [Int], b: [Int], overlap: [Int], network: Network, floor: Int) {
-  require network.has_nodes(a), network.has_nodes(b), overlap.size <= floor
-  require every node in a { not b.has(node) or overlap.has(node) }
-  claim are_apart(a, b, network, floor)
+// At most `floor` nodes hold the side to what's left of the network.
+spec fn can_go(cut: Cut, network: Network, is_shed: [Bool], floor: Int) -> Bool {
+  are_left(cut.side, network, is_shed)
+    and are_left(cut.separator, network, is_shed)
+    and cut.side.size > 0
+    and cut.separator.size <= floor
+    and (every node in cut.separator { not cut.side.has(node) })
+    and (every node in cut.side {
+      every next in network.neighbors[node] {
+        is_shed[next] or cut.side.has(next) or cut.separator.has(next)
+      }
+    })
+    and any node in 0..network.size() { not cut.side.has(node) and not cut.separator.has(node) }
+}
 
-  prove every group: Group<Int> {
-    if group.is_above(network.links(), floor) {
-      not (is_within(group.members, a) and is_within(group.members, b))
+proof fn still_shedding(
+  parts: [List<Int>],
+  part: List<Int>,
+  cut: Cut,
+  before: [Bool],
+  after: [Bool],
+  network: Network,
+  floor: Int,
+) {
+  require is_shedding(parts, before, network, floor), can_go(cut, network, before, floor)
+  require is_permutation(part, cut.side + cut.separator)
+  require every j in 0..part.size {
+    every i in 0..j { part[i] <= part[j] }
+  }
+
+  require after.size == before.size,
+    every node, flag in after { flag == (before[node] or cut.side.has(node)) }
+  claim is_shedding(parts + [part], after, network, floor)
+
+  part_is_smaller(network, cut, part, before, floor)
+  cut_keeps_groups(network, cut, part, before, floor)
+  prove before.count(flag => flag) < after.count(flag => flag) by {
+    more_are_shed(before, after, cut.side[0])
+  }
+
+  prove every earlier in parts { are_apart(earlier, part, network, floor) }
+}
+
+proof fn more_are_shed(before: [Bool], after: [Bool], node: Int) {
+  require after.size == before.size, every at, flag in before { after[at] or not flag }
+  require before.get(node) == false, after[node]
+  claim before.count(flag => flag) < after.count(flag => flag)
+}
+
+proof fn part_is_smaller(network: Network, cut: Cut, part: [Int], is_shed: [Bool], floor: Int) {
+  require can_go(cut, network, is_shed, floor), is_permutation(part, cut.side + cut.separator)
+  require every j in 0..part.size {
+    every i in 0..j { part[i] <= part[j] }
+  }
+
+  claim is_rising(part) and network.has_nodes(part) and part.size < network.size()
+
+  pigeonhole_in_range(part, node => node, 0, network.size())
+}
+
+// The separator is too small to hold a tough group, or to split one.
+proof fn cut_keeps_groups(network: Network, cut: Cut, part: [Int], is_shed: [Bool], floor: Int) {
+  require can_go(cut, network, is_shed, floor), network.has_nodes(part)
+  require every node: Int {
+    part.has(node) == (cut.side.has(node) or cut.separator.has(node))
+  }
+
+  claim every group: Group<Int> {
+    if group.is_above(network.links(), floor) and not has_lost_one(group, is_shed) {
+      is_within(group.members, part) == any node in group.members { cut.side.has(node) }
     }
   } by {
-    pigeonhole(group.members, node => node, overlap)
+    one_is_left(group.members, cut.separator)
+    prove not divides(network.links(), group.members, Division {
+      removed: cut.separator,
+      side: cut.side,
+    })
   }
+}
+
+proof fn rest_is_the_last_part(
+  parts: [List<Int>],
+  rest: List<Int>,
+  is_shed: [Bool],
+  network: Network,
+  floor: Int,
+) {
+  require is_shedding(parts, is_shed, network, floor), parts.size > 0
+  require is_rising(rest),
+    network.has_nodes(rest),
+    rest.size == is_shed.count(flag => flag == false)
+  require every node: Int { rest.has(node) == (is_shed.get(node) == false) }
+  claim keep_tough_groups(network, floor, parts + [rest])
+  claim are_smaller_parts(parts + [rest], network)
+    and share_no_group(parts + [rest], network, floor)
+
+  groups_are_in_range(network, floor)
+  prove every earlier in parts { are_apart(earlier, rest, network, floor) }
+}
+
+// `inner` has small cuts of the patch whose sides are off its rim, and `named` has their names.
+spec fn are_named_cuts(inner: [Cut], patch: Patch, floor: Int, named: [Cut]) -> Bool {
+  are_small_cuts(inner, patch.network, floor)
+    and named.size == inner.size
+    and every at, cut in inner {
+      is_renaming(cut.side, patch.names, named[at].side)
+        and is_renaming(cut.separator, patch.names, named[at].separator)
+        and every node in cut.side { not patch.rim.has(node) }
+    }
+}
+
+proof fn patch_cuts_can_go(
+  patch: Patch,
+  cuts: [Cut],
+  network: Network,
+  is_shed: [Bool],
+  floor: Int,
+) {
+  require patch.is_part_of(network, is_shed), is_shed.has(true)
+  require any inner: List<Cut> { are_named_cuts(inner, patch, floor, cuts) }
+  claim keep_clear(cuts) and every cut in cuts { can_go(cut, network, is_shed, floor) }
 }
