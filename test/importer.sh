@@ -19,6 +19,12 @@ import local/cohesion
 data Person { name: Text, age: u8 }
 type Color = red | green
 
+fn count_blocks(links: [(Int, Int)]) -> Int {
+  claim result > 0
+
+  cohesion.find_blocks(links).blocks.size
+}
+
 fn level<Node: Key + Copy + Owned>(a: Node, b: Node) -> Int {
   cohesion.find_blocks([(a, b)]).levels[a]
 }
@@ -27,10 +33,10 @@ fn main() {
   ann = Person { name: "Ann", age: 30 }
   bo = Person { name: "Bo", age: 40 }
   levels = [level(1, 2), level(ann.name, bo.name), level(ann, bo), level(Color.red, :green)]
-  Console.print("{levels.list()}")
+  Console.print("{levels.list()} {count_blocks([])}")
 }
 END
 
 stet prove
 stet release
-test "$(out/main)" = "[1, 1, 1, 1]"
+test "$(out/main)" = "[1, 1, 1, 1] 1"
