@@ -1,7 +1,7 @@
 #!/bin/sh
 # Adds the package to a new program, as a user would, and checks that the program can be released.
-# The package's own proofs don't show that. A `proved require` on a `pub` function, or a `must not
-# panic` in a file that users import, makes them prove the package's insides again, and that fails.
+# The package's own proofs don't show that. Between them, the program's claims rest on each claim of
+# find_blocks, so it has to prove the package's insides again, by an importer's stricter rules.
 set -eu
 
 package=$PWD
@@ -14,7 +14,7 @@ cd app
 stet add "$package" local/cohesion
 
 cat > src/main.stet <<'END'
-import local/cohesion
+import local/cohesion { Hierarchy }
 
 data Person { name: Text, age: u8 }
 type Color = red | green
@@ -25,9 +25,32 @@ fn count_blocks(links: [(Int, Int)]) -> Int {
   cohesion.find_blocks(links).blocks.size
 }
 
-fn level<Node: Key + Copy + Owned>(a: Node, b: Node) -> Int {
-  cohesion.find_blocks([(a, b)]).levels[a]
+fn pair<Node: Key + Copy + Owned>(a: Node, b: Node) -> Hierarchy<Node> {
+  claim never panics
+  claim terminates
+  claim result.blocks.size > 0 and result.blocks[0].members.has(a)
+  claim result.levels.has(a) and result.depths.has(a)
+  claim every at in 1..result.blocks.size { result.blocks[at - 1].depth <= result.blocks[at].depth }
+  claim every block in result.blocks {
+    if block.separator is some(nodes) { nodes.size == block.connectivity }
+  }
+
+  claim every block in result.blocks {
+    if block.parent is some(up) { block.connectivity > result.blocks[up].connectivity }
+  }
+
+  claim every inner in result.blocks {
+    every outer in result.blocks {
+      if inner.members.all(node => outer.members.has(node)) {
+        inner.connectivity >= outer.connectivity
+      }
+    }
+  }
+
+  cohesion.find_blocks([(a, b)])
 }
+
+fn level<Node: Key + Copy + Owned>(a: Node, b: Node) -> Int { pair(a, b).levels[a] }
 
 fn main() {
   ann = Person { name: "Ann", age: 30 }
