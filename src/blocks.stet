@@ -4,7 +4,7 @@ part proofs/blocks
 
 import ./connectivity { weakness }
 import ./divisions { Division }
-import ./groups { Group, divides, is_measured, is_within }
+import ./groups { Group, divides, is_in_one_of, is_measured, is_within }
 import ./network { Network, is_rising }
 import ./renaming {
   is_renaming, measured_alike, numbered_group, renamed, stands_for, tough_alike, whole_is_measured,

@@ -46,7 +46,7 @@ pub spec fn are_all_linked<Node: Key + Copy>(links: [(Node, Node)], members: [No
   }
 }
 
-pub spec fn is_within<Node: Key + Copy>(inner: [Node], outer: [Node]) -> Bool {
+pub spec fn is_within<Node: Exact>(inner: [Node], outer: [Node]) -> Bool {
   every node in inner { outer.has(node) }
 }
 
@@ -74,8 +74,9 @@ pub spec fn Group.is_above(self, links: [(Node, Node)], floor: Int) -> Bool {
     and stays_connected(links, @members, @k)
 }
 
-pub spec fn Group.is_in_one_of(self, parts: [List<Node>]) -> Bool {
-  any part in parts { is_within(@members, part) }
+// This isn't generic, since an importer's proof couldn't then pass it a proof's own lists.
+pub spec fn is_in_one_of(nodes: [Int], parts: [List<Int>]) -> Bool {
+  any part in parts { is_within(nodes, part) }
 }
 
 // Otherwise, removing its neighbors would cut it off.

@@ -9,7 +9,7 @@ import ./anchors { Anchors }
 import ./divisions { Division, is_clean, is_separator }
 import ./fans { Cut, FanSearch, has_direct_fan }
 import ./groups {
-  Group, divides, is_within, member_has_k_neighbors, members_are_linked, one_is_left,
+  Group, divides, is_in_one_of, is_within, member_has_k_neighbors, members_are_linked, one_is_left,
 }
 import ./network { Network, is_listed, is_rising }
 import ./patches { Patch, are_left }
@@ -33,7 +33,7 @@ internal fn split(network: Network, separator: [Int], floor: Size) -> List<List<
 
 pub spec fn keep_tough_groups(network: Network, floor: Int, parts: [List<Int>]) -> Bool {
   every group: Group<Int> {
-    if group.is_above(network.links(), floor) { group.is_in_one_of(parts) }
+    if group.is_above(network.links(), floor) { is_in_one_of(group.members, parts) }
   }
 }
 

@@ -67,7 +67,8 @@ spec fn hold_tougher_groups(
   every group: Group<Int> {
     if group.is_above(network.links(), parent.connectivity)
         and is_within(group.members, parent.members) {
-      group.is_in_one_of(pending) or any block in found { is_within(group.members, block.members) }
+      is_in_one_of(group.members, pending)
+        or any block in found { is_within(group.members, block.members) }
     }
   }
 }
@@ -79,7 +80,7 @@ spec fn are_narrower(parts: [List<Int>], members: [Int], network: Network, floor
     and share_no_group(parts, network, floor)
     and every group: Group<Int> {
       if group.is_above(network.links(), floor) and is_within(group.members, members) {
-        group.is_in_one_of(parts)
+        is_in_one_of(group.members, parts)
       }
     }
 }
@@ -257,7 +258,7 @@ proof fn parts_keep_groups(
     every at, part in parts { is_renaming(part, members, narrowed[at]) }
   claim every group: Group<Int> {
     if group.is_above(network.links(), floor) and is_within(group.members, members) {
-      group.is_in_one_of(narrowed)
+      is_in_one_of(group.members, narrowed)
     }
   } by {
     tough_alike(piece, members, network.links(), group, floor)

@@ -134,7 +134,7 @@ spec fn is_shedding(parts: [List<Int>], is_shed: [Bool], network: Network, floor
     and share_no_group(parts, network, floor)
     and every group: Group<Int> {
       if group.is_above(network.links(), floor) {
-        group.is_in_one_of(parts) == has_lost_one(group, is_shed)
+        is_in_one_of(group.members, parts) == has_lost_one(group, is_shed)
       }
     }
 }
