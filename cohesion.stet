@@ -6,7 +6,9 @@
 
 pub module
 
-import ./src/blocks { are_breadth_first, are_listed_once, are_maximal, are_nested, miss_nothing }
+import ./src/blocks {
+  are_breadth_first, are_listed_once, are_maximal, are_nested, have_nearest_parents, miss_nothing,
+}
 import ./src/levels { are_highest, highest }
 import ./src/numbering { are_the_nodes, named_blocks }
 
@@ -41,6 +43,9 @@ pub fn find_blocks<Node: Key + Copy + Owned>(
 
   // A child is a strictly tougher part of its parent, and no tough group is left out.
   claim are_nested(result.blocks) and miss_nothing(result.blocks, links)
+
+  // A block's parent is the smallest block around it.
+  claim have_nearest_parents(result.blocks)
 
   // No block could be larger without getting weaker, and none is listed twice.
   claim are_maximal(result.blocks, links) and are_listed_once(result.blocks)

@@ -98,13 +98,26 @@ pub spec fn are_listed_once<Node: Key + Copy>(blocks: [Block<Node>]) -> Bool {
   }
 }
 
+// No level is skipped: each other block that has all of a block's members has its parent's too.
+pub spec fn have_nearest_parents<Node: Key + Copy>(blocks: [Block<Node>]) -> Bool {
+  every i, inner in blocks {
+    every j, outer in blocks {
+      if i != j and is_within(inner.members, outer.members) {
+        inner.parent is some(up)
+          and up < blocks.size
+          and is_within(blocks[up].members, outer.members)
+      }
+    }
+  }
+}
+
 // Returns the whole network, then its children, then theirs, and so on.
 pub fn all_blocks(network: Network) -> List<Block<Int>> {
   claim result.size > 0 and result[0].members == range_list(0, network.size())
   claim every block in result { block.is_right(network.links()) }
   claim every block in result { is_piece(block.members, network) }
   claim are_nested(result) and are_breadth_first(result) and miss_nothing(result, network.links())
-  claim are_listed_once(result)
+  claim are_listed_once(result) and have_nearest_parents(result)
 
   whole = weakness(network, 0)
   proof whole_is_measured(network, whole.connectivity, whole.separator)
@@ -143,6 +156,7 @@ pub fn all_blocks(network: Network) -> List<Block<Int>> {
   }
 
   proof none_is_repeated(blocks, network)
+  proof no_level_is_skipped(blocks, network)
   blocks
 }
 

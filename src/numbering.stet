@@ -4,7 +4,8 @@
 part proofs/numbering
 
 import ./blocks {
-  Block, all_blocks, are_breadth_first, are_listed_once, are_maximal, are_nested, miss_nothing,
+  Block, all_blocks, are_breadth_first, are_listed_once, are_maximal, are_nested,
+  have_nearest_parents, miss_nothing,
 }
 import ./groups { Group, is_within, members_are_linked }
 import ./network { Network, is_listed }
@@ -20,7 +21,7 @@ pub fn named_blocks<Node: Key + Copy + Owned>(
   claim result.size > 0 and are_the_nodes(result[0].members, links, nodes)
   claim every block in result { block.is_right(links) }
   claim are_nested(result) and are_breadth_first(result) and miss_nothing(result, links)
-  claim are_listed_once(result) and are_maximal(result, links)
+  claim are_listed_once(result) and are_maximal(result, links) and have_nearest_parents(result)
 
   Numbered { network, names } = number_nodes(links, nodes)
   numbered = all_blocks(network)
@@ -29,6 +30,7 @@ pub fn named_blocks<Node: Key + Copy + Owned>(
   proof blocks_alike(network, names, links, numbered, found)
   proof complete_alike(network, names, links, numbered, found)
   proof listed_once_alike(names, numbered, found)
+  proof nearest_alike(names, numbered, found)
   proof none_can_grow(found, links)
   found
 }

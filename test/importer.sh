@@ -39,10 +39,10 @@ fn pair<Node: Key + Copy + Owned>(a: Node, b: Node) -> Hierarchy<Node> {
     if block.parent is some(up) { block.connectivity > result.blocks[up].connectivity }
   }
 
-  claim every inner in result.blocks {
-    every outer in result.blocks {
-      if inner.members.all(node => outer.members.has(node)) {
-        inner.connectivity >= outer.connectivity
+  claim every i, inner in result.blocks {
+    every j, outer in result.blocks {
+      if i != j and every node in inner.members { outer.members.has(node) } {
+        inner.connectivity > outer.connectivity and inner.parent is not none
       }
     }
   }

@@ -166,10 +166,16 @@ proof fn still_on_track(
 spec fn overlap_by_nesting(blocks: [Block<Int>], network: Network, searched: Int) -> Bool {
   every j, later in blocks {
     every i in 0..j {
-      (i < searched and later.is_tougher_part_of(blocks[i]))
+      (i < searched
+          and later.is_tougher_part_of(blocks[i])
+          and has_parent_in(later, blocks[i], blocks))
         or share_nothing_as_tough(blocks[i], later, network)
     }
   }
+}
+
+spec fn has_parent_in(inner: Block<Int>, outer: Block<Int>, blocks: [Block<Int>]) -> Bool {
+  inner.parent is some(up) and up < blocks.size and is_within(blocks[up].members, outer.members)
 }
 
 spec fn share_nothing_as_tough(a: Block<Int>, b: Block<Int>, network: Network) -> Bool {
@@ -184,8 +190,11 @@ proof fn still_only_nested(
   at: Int,
 ) {
   require 0 <= at < before.size, after.size == before.size + children.size
-  require every i, block in before { after[i].is_like(block) }
-  require every i, child in children { after[before.size + i].is_like(child) }
+  require every i, block in before { after[i].is_like(block) and after[i].parent == block.parent }
+  require every i, child in children {
+    after[before.size + i].is_like(child) and after[before.size + i].parent == at
+  }
+
   require every child in children { child.is_tougher_part_of(before[at]) }
   require overlap_by_nesting(before, network, at),
     are_all_apart(children, [], network, before[at].connectivity)
@@ -220,6 +229,26 @@ proof fn none_is_repeated(blocks: [Block<Int>], network: Network) {
 
     // That only leaves an outer block that's a tougher part of the inner one.
     same_members_are_as_tough(inner, outer, network)
+  }
+}
+
+proof fn no_level_is_skipped(blocks: [Block<Int>], network: Network) {
+  require is_hierarchy(blocks, network, blocks.size), are_listed_once(blocks)
+  claim have_nearest_parents(blocks)
+
+  prove every i, inner in blocks {
+    every j, outer in blocks {
+      if i != j and is_within(inner.members, outer.members) { has_parent_in(inner, outer, blocks) }
+    }
+  } by {
+    if i != j and is_within(inner.members, outer.members) {
+      prove Group { members: inner.members, k: inner.connectivity }.is_above(
+        network.links(),
+        inner.connectivity - 1,
+      )
+      prove not share_nothing_as_tough(inner, outer, network)
+        and not share_nothing_as_tough(outer, inner, network)
+    }
   }
 }
 

@@ -87,6 +87,25 @@ proof fn listed_once_alike<Node: Key + Copy>(
   }
 }
 
+proof fn nearest_alike<Node: Key + Copy>(
+  names: [Node],
+  numbered: [Block<Int>],
+  found: [Block<Node>],
+) {
+  require names.all_distinct(name => name), found.size == numbered.size
+  require every at, block in numbered { is_named(block, names, found[at]) }
+  require have_nearest_parents(numbered)
+  claim have_nearest_parents(found)
+
+  prove every i, inner in found {
+    every j, outer in found {
+      is_within(inner.members, outer.members) == is_within(numbered[i].members, numbered[j].members)
+    }
+  } by {
+    within_alike(names, numbered[i].members, inner.members, numbered[j].members, outer.members)
+  }
+}
+
 // A larger group would be inside some other block that's as tough, and so would this block.
 proof fn none_can_grow<Node: Key + Copy>(blocks: [Block<Node>], links: [(Node, Node)]) {
   require miss_nothing(blocks, links), are_listed_once(blocks)
