@@ -135,6 +135,8 @@ pub fn all_blocks(network: Network) -> List<Block<Int>> {
   while start < blocks.size {
     // Each pass searches the blocks of one depth, and a block is at least as tough as it is deep.
     decreases network.size() - depth
+
+    // The blocks before `start` have their children, and the rest are all of this depth.
     invariant is_hierarchy(blocks, network, start)
     invariant every at in start..blocks.size { blocks[at].depth == depth }
 

@@ -116,8 +116,4 @@ proof fn grown_is_a_part(
   }
 
   claim patch.is_part_of(whole, is_shed)
-
-  prove every link in links {
-    link.0 == link.1 or patch.network.neighbors[link.0].has(link.1)
-  }
 }

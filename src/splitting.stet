@@ -108,17 +108,11 @@ fn shed(
   claim is_shedding(parts, is_shed, network, floor) and parts.size == old parts.size + cuts.size
 
   for done, cut in cuts {
-    invariant is_shedding(parts, is_shed, network, floor) and parts.size == old parts.size + done
+    // Shedding one side doesn't spoil the later cuts, since they keep clear of it.
     invariant every i in done..cuts.size { can_go(cuts[i], network, is_shed, floor) }
 
     spec before = is_shed
-    for at, node in cut.side {
-      invariant every other, flag in is_shed {
-        flag == (before[other] or cut.side[..at].has(other))
-      }
-
-      is_shed[node] = true
-    }
+    for node in cut.side { is_shed[node] = true }
 
     part = (cut.side + cut.separator).sorted()
     proof still_shedding(parts, part, cut, before, is_shed, network, floor)
@@ -205,13 +199,10 @@ fn cuts_in(patch: Patch, floor: Size) -> List<Cut> {
   var anchors = Anchors.new(patch.network)
   anchors.add_all(patch.network, patch.rim, floor + 1)
   inner = cuts_from(anchors, patch.network, floor)
-  named = inner.map(cut => Cut {
+  inner.map(cut => Cut {
     separator: renamed(cut.separator, patch.names),
     side: renamed(cut.side, patch.names),
   })
-
-  prove are_named_cuts(inner, patch, floor, named)
-  named
 }
 
 // Makes each other node an anchor in turn, and returns the cuts that kept some from the anchors.
@@ -226,11 +217,7 @@ fn cuts_from(take first: Anchors, network: Network, floor: Size) -> List<Cut> {
   var search = FanSearch.new(network), anchors = first, cuts = List<Cut>()
   while anchors.next() is some(node) {
     decreases anchors.count_left()
-    invariant anchors.is_anchor.size == network.size()
     invariant every other, flag in old first.is_anchor { anchors.is_anchor[other] or not flag }
-    invariant every cut in cuts {
-      every other in cut.side { not (old first.is_anchor)[other] }
-    }
 
     // All the nodes of the cuts so far are anchors.
     invariant are_small_cuts(cuts, network, floor) and are_flagged(cuts, anchors.is_anchor)

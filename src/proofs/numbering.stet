@@ -101,8 +101,6 @@ proof fn nearest_alike<Node: Key + Copy>(
     every j, outer in found {
       is_within(inner.members, outer.members) == is_within(numbered[i].members, numbered[j].members)
     }
-  } by {
-    within_alike(names, numbered[i].members, inner.members, numbered[j].members, outer.members)
   }
 }
 

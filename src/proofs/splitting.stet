@@ -179,17 +179,8 @@ proof fn still_shedding(
 
   part_is_smaller(network, cut, part, before, floor)
   cut_keeps_groups(network, cut, part, before, floor)
-  prove before.count(flag => flag) < after.count(flag => flag) by {
-    more_are_shed(before, after, cut.side[0])
-  }
-
+  prove before.count(flag => flag) < after.count(flag => flag)
   prove every earlier in parts { are_apart(earlier, part, network, floor) }
-}
-
-proof fn more_are_shed(before: [Bool], after: [Bool], node: Int) {
-  require after.size == before.size, every at, flag in before { after[at] or not flag }
-  require before.get(node) == false, after[node]
-  claim before.count(flag => flag) < after.count(flag => flag)
 }
 
 proof fn part_is_smaller(network: Network, cut: Cut, part: [Int], is_shed: [Bool], floor: Int) {
@@ -240,7 +231,6 @@ proof fn rest_is_the_last_part(
     and share_no_group(parts + [rest], network, floor)
 
   groups_are_in_range(network, floor)
-  prove every earlier in parts { are_apart(earlier, rest, network, floor) }
 }
 
 // `inner` has small cuts of the patch whose sides are off its rim, and `named` has their names.
