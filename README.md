@@ -60,7 +60,7 @@ Levels: Ann 3, Bo 3, Cy 3, Di 3, Ed 3, Flo 3, Gil 2, Hal 2, Ivy 2
 To add it to your program, run `stet add PATH_TO_THIS_FOLDER local/cohesion`. It needs no permissions. demo/main.stet prints the blocks of Zachary's karate club as a tree, and `stet build demo/main.stet -o tmp/demo && tmp/demo` builds and runs it.
 
 ## What you get
-`find_blocks(links)` takes pairs of nodes, which can be numbers, texts or other values that a Map can have as keys. A link's direction doesn't matter, and repeats and links from a node to itself add nothing. To include nodes that have no links, write `find_blocks(links, nodes: everyone)`.
+`find_blocks(links)` takes pairs of nodes, which can be integers, Texts or other values that a Map can have as keys. They have to own their data, so use a Text and not a Str. A link's direction doesn't matter, and repeats and links from a node to itself add nothing. To include nodes that have no links, write `find_blocks(links, nodes: everyone)`.
 
 | In the result | What it is |
 |-|-|
@@ -82,6 +82,7 @@ These hold for any links:
 - A block with connectivity k stays connected after any fewer than k of its nodes are removed.
 - Its separator has k of its members and really splits it. It only lacks one if all its members are linked to each other.
 - The first block has every node. Each other block is inside its parent, and is strictly tougher.
+- A block's parent is the smallest block around it, and its depth is one more than its parent's.
 - No tough group is missed. If more than k nodes stay connected after any fewer than k are removed, and k is at least 1, they're inside a block with a connectivity of at least k.
 - A block is as large as it can be: adding any nodes to it would lower its connectivity. No two blocks have the same members.
 - All the blocks of one depth come before those of the next, and in the order of their parents.
@@ -91,13 +92,14 @@ The claims are on `find_blocks` in cohesion.stet, and src/groups.stet defines th
 
 The proofs are run for nodes that are Ints or Texts, and take Stet's standard library as correct. They don't say how long a call takes.
 
-`stet add` still reports unproved guards and loops that may not terminate, since it counts them without reading the claims. The first rule above covers them all, and `stet prove deps` proves it and the others again in your own project. But a claim of your own can't build on them yet, since `stet prove` then fails on a step inside the package.
+`stet add` still reports unproved guards and loops that may not terminate, since it counts them without reading the claims. The first rule above covers them all, and `stet prove deps` proves it and the others again in your own project. Your own claims can build on them, which takes about a minute to prove the first time. Write `claim never panics` and `claim terminates` on a function that calls the package, since a release with `must not panic` or `must terminate` over that call is refused.
 
 ## What's only tested
 - The order of a block's members, its separator and its children, and of `levels` and `depths`. Also that `children` has no repeats.
 - That the order of the links doesn't change the groups.
 - That the example above prints what's shown, and the right tree for other links.
-- That a program which adds the package can be proved and released, with nodes of several types.
+- That a program which adds the package can be proved and released, with nodes of several types and claims of its own.
+- That groups which can only be cut off one after another don't each take a pass over the network.
 
 The tests also compare the blocks with a model that tries every set of nodes, on all networks of up to 5 nodes and on random ones of up to 12. Larger ones get lighter checks.
 
@@ -106,13 +108,14 @@ These times are from test/large.stet with the argument 200000, on one core. That
 
 | Network | Nodes | Links | Blocks | Time |
 |-|-:|-:|-:|-:|
-| A grid | 200,000 | 400,000 | 1 | 0.1 s |
-| Overlapping teams, as of a paper's authors | 266,000 | 1,400,000 | 41,037 | 3 s |
-| Random, sparse | 200,000 | 1,000,000 | 7 | 3 s |
-| Random, dense, with a connectivity of about 300 | 894 | 200,000 | 5 | 10 s |
-| Small cliques, loosely joined | 200,000 | 550,000 | 33,333 | 11 s |
-| Points in a square, linked to those nearby | 100,000 | 659,000 | 4,138 | 50 s |
+| A grid | 200,000 | 400,000 | 1 | 0.3 s |
+| A row of cliques, each linked to the next two | 200,000 | 480,000 | 40,001 | 3 s |
+| Small cliques, loosely joined | 200,000 | 550,000 | 33,333 | 4 s |
+| Overlapping teams, as of a paper's authors | 266,000 | 1,400,000 | 41,037 | 6 s |
+| Random, sparse | 200,000 | 1,000,000 | 7 | 6 s |
+| Random, dense, with a connectivity of about 300 | 894 | 200,000 | 5 | 15 s |
+| Points in a square, linked to those nearby | 100,000 | 659,000 | 4,138 | 45 s |
 
-**Clustered networks are the slowest for their size, and 100,000 nodes is about their practical limit.** In the last row, random points in a unit square are linked if they're within 0.0065 of each other. At that many links for each node, the time grows roughly with the square of the size, and faster once it's large: 2 s for 15,000 points, about a minute for 100,000, and nearly six minutes for 200,000.
+**Clustered networks are the slowest for their size, and 100,000 nodes is about their practical limit.** In the last row, random points in a unit square are linked if they're within 0.0065 of each other. At that many links for each node, the time grows faster than the size: 3 s for 15,000 points, 45 s for 100,000, and nearly three minutes for 200,000. Large groups that are held by many links cost more still. A row of cliques of 30, each linked to the next ten, takes a minute and a half for 60,000 nodes.
 
 A block with connectivity k takes up to k²/2 searches for k paths, besides at most one for each member. So a connectivity in the hundreds is costly too, even in a small network.

@@ -1,8 +1,8 @@
 // A generic function's claims are only proved for the types that something calls it with. This file
 // has no "pub module" line, so the package's users can't import it.
 
-// These cover the whole package. In any file that users import, the first would make their releases
-// prove the package's insides again, which fails (test/importer.sh).
+// These cover the whole package. In any file that users import, the first would fail their
+// releases, which can't use the claims to rule out a guard in generic code (test/importer.sh).
 must not panic
 must terminate
 
