@@ -1,12 +1,5 @@
 # Notes
 
-## Open questions
-- **Is a node's "deepest level" a connectivity, or a depth in the hierarchy?** They differ when a
-  child is tougher than its parent by more than one. Here `level` is the highest connectivity of any
-  block that has the node, and `depth` gives the other reading.
-- **How large a network does it have to handle?** The spec gives no size. Clustered ones take minutes
-  beyond 100,000 nodes (README.md, Speed).
-
 ## Rules that must always hold
 1. A block with connectivity k stays connected after any fewer than k of its nodes are removed.
 2. A block's separator has exactly k of its members, and really splits it. A block only lacks one if
@@ -20,6 +13,11 @@
    package's. So a spec function can't pass a proof's lists to one that's generic in code's types:
    make that one `Exact`. A function with a `proved require` is `internal`, so that other importers
    needn't prove it. And `must not panic` has to stay in proved.stet.
+9. A weak spot has exactly as many members as its group's connectivity. Removing them leaves exactly
+   the sides that it lists and the one that stays, with no link between any two sides.
+10. A list of weak spots that's marked complete misses no smallest separator, so for a block it
+    includes the block's own.
+11. A member is a key member exactly when some smallest separator has it, whatever the limit.
 
 ## Other rules
 - A network with no nodes has one empty block. It, and a network of one node, has connectivity 0 and
@@ -30,3 +28,16 @@
 - A block's children are sorted by their members, compared in the order of first mention.
 - If a block has several smallest separators, the same input always gets the same one, but links in
   another order may get another. The groups themselves don't depend on that order.
+- About 100,000 nodes is enough for finding the blocks of a clustered network.
+- A group is any list of nodes. Only links between its members count, a repeated member counts once,
+  and a node that no link mentions is a member without links. Its order is that of first mention.
+- Without a weak spot, the largest side stays, and the others are cut off, larger ones first. A tie
+  goes to the side with the earliest member.
+- The weak spot that cuts off the most members comes first. Ties go by the separators, in order.
+- A group that's all linked, or has at most one member, has no weak spots. One that's in pieces has
+  one, with an empty separator. Neither has key members.
+- At most `limit` weak spots are listed, which is 10,000 by default and may be 0. If there are more,
+  exactly that many are, and the list is marked incomplete. The same input gets the same ones.
+- A complete answer doesn't depend on the order or direction of the links.
+- Asking about a small group doesn't take a pass over the whole network. A group of a few thousand
+  members with a low connectivity takes seconds.
