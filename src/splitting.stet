@@ -239,7 +239,7 @@ fn cuts_from(take first: Anchors, network: Network, floor: Size) -> List<Cut> {
 }
 
 // Returns a cut for each side that's left when the separator is removed.
-fn sides(network: Network, separator: [Int]) -> List<Cut> {
+internal fn sides(network: Network, separator: [Int]) -> List<Cut> {
   proved require is_separator(network, separator), is_rising(separator)
   claim result.size > 0 and are_small_cuts(result, network, separator.size)
   claim every cut in result { cut.is_real(network) }

@@ -30,6 +30,27 @@ pub fn Model.is_split(self, set: Int) -> Bool {
   reached != set
 }
 
+pub fn Model.nodes_in(self, set: Int) -> List<Int> {
+  List.filled_by(@size, node => node).filter(node => (set & (1 << node)) != 0)
+}
+
+// What the other nodes fall into without the removed ones: the largest side first, and on a tie the
+// one with the earliest node.
+pub fn Model.sides(self, removed: Int) -> List<List<Int>> {
+  var left = (1 << @size) - 1 - removed, sides = List<List<Int>>()
+  while left != 0 {
+    var side = 1 << @nodes_in(left)[@nodes_in(left).size - 1]
+    for _ in 0..@size {
+      for node in @nodes_in(side) { side |= @linked[node] & left }
+    }
+
+    sides.push(@nodes_in(side))
+    left -= side
+  }
+
+  sides.sorted_by(side => (-side.size, side[0]))
+}
+
 // For each set, the fewest nodes whose removal splits it or leaves just one node.
 pub fn Model.connectivities(self) -> List<Int> {
   var fewest = List.filled(1 << @size, 0)
