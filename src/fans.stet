@@ -54,9 +54,10 @@ pub fn has_direct_fan(network: Network, node: Int, is_target: [Bool], k: Size) -
   count >= k
 }
 
-// Scratch space for searches in one network. Each search leaves it as it found it.
+// Scratch space for searches in one network. Each search leaves it as it found it, except that the
+// paths from `widen` stay until they're cleared.
 pub type FanSearch {
-  flow: Flow,
+  pub readonly flow: Flow,
   // How many steps each node is from the source, in this round.
   distance: List<Int>,
   // The nodes that have a distance, nearest first.
@@ -70,7 +71,11 @@ const unreached = -1
 const spent = -2
 
 pub spec fn FanSearch.is_ready(self, network: Network) -> Bool {
-  @flow.is_empty(network.size()) and @reached.is_empty() and is_listing(@reached, @distance)
+  @flow.is_empty(network.size()) and @is_between_rounds()
+}
+
+pub spec fn FanSearch.is_between_rounds(self) -> Bool {
+  @reached.is_empty() and is_listing(@reached, @distance)
 }
 
 pub fn FanSearch.new(network: Network) -> FanSearch {
@@ -102,12 +107,14 @@ internal fn FanSearch.find_bottleneck(
 
   bottleneck = @widen(network, source, is_target, wanted)
   proof paths_tie(@flow, network, source, is_target)
-  @flow.clear()
+  @clear()
   bottleneck
 }
 
+pub fn FanSearch.clear(edit self) { @flow.clear() }
+
 // Adds paths until there are `wanted`, or else returns the bottleneck.
-fn FanSearch.widen(
+internal fn FanSearch.widen(
   edit self,
   network: Network,
   source: Int,
@@ -116,8 +123,7 @@ fn FanSearch.widen(
 ) -> Cut? {
   require is_target.size == network.size(), is_target.get(source) == false
   proved require @is_ready(network)
-  claim @flow.is_fan(network, source, is_target, source)
-  claim @reached.is_empty() and is_listing(@reached, @distance)
+  claim @flow.is_fan(network, source, is_target, source) and @is_between_rounds()
   claim match result {
     none => @flow.ends.size >= wanted
     some(cut) => cut.blocks(network, source, is_target)
