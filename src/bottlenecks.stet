@@ -83,3 +83,19 @@ internal fn Fan.list_separators(self, edit side: Side, limit: Size, edit found: 
     }
   }
 }
+
+// Flags each node that's in some bottleneck's separator. There can be far too many of those to
+// list, but it's enough to look at the nearest one beyond each node that's been met.
+internal fn Fan.flag_separators(self, edit side: Side, edit is_key: [Bool]) {
+  side.truncate(0)
+  nearest = side.advance(self, [], @source) else return
+  size = side.nodes.size
+  var met = Set.of(nearest), at = 0
+  while at < met.size {
+    side.truncate(size)
+    if side.advance(self, nearest, met.key_at(at)) is some(next) { met.extend(next) }
+    at += 1
+  }
+
+  for node in met { is_key[node] = true }
+}

@@ -3,13 +3,17 @@ import ./fans { FanSearch }
 import ../tests/model { Model, set_of }
 import ../tests/samples { any_links, path }
 
-// The separators between node 0 and the targets.
+// The separators between node 0 and the targets. This also checks that their nodes are flagged.
 fn separators(network: Network, targets: [Int], limit: Size = 10_000) -> List<List<Int>> {
   is_target = network.flags(targets)
   var search = FanSearch.new(network), side = Side.new(network), found = Set<List<Int>>()
   _ = search.widen(network, 0, is_target, network.size())
   fan = Fan { network, flow: search.flow, source: 0, is_target }
   fan.list_separators(edit side, limit, edit found)
+
+  var is_key = network.flags([])
+  fan.flag_separators(edit side, edit is_key)
+  if found.size <= limit { expect is_key == network.flags(found.keys().flatten()) }
   found.keys().sorted()
 }
 
@@ -22,6 +26,12 @@ test "two separate routes can each be cut anywhere" {
 test "a link between two routes rules out the cuts that it would bypass" {
   network = Network.new(7, path([0, 1, 2, 3]) + path([0, 4, 5, 6]) + [(1, 6)])
   expect separators(network, [3, 6]) == [[1, 4], [1, 5], [1, 6], [2, 6], [3, 6]]
+}
+
+// Node 2 only comes up once the side has passed node 1, and taking node 3 first would skip it.
+test "a node that one step leaps over is still flagged" {
+  network = Network.new(7, path([0, 1, 2, 4, 5]) + path([0, 3, 6]) + [(3, 5)])
+  expect separators(network, [5, 6]) == [[1, 3], [2, 3], [3, 4], [3, 5], [5, 6]]
 }
 
 test "it agrees with trying every set of nodes" (seed: u32) {
