@@ -67,6 +67,14 @@ pub fn Model.connectivities(self) -> List<Int> {
   fewest
 }
 
+// All the smallest sets of nodes whose removal splits the network, in order.
+pub fn Model.smallest_separators(self) -> List<List<Int>> {
+  everyone = (1 << @size) - 1
+  splitting = List.filled_by(everyone, set => set).filter(set => @is_split(everyone - set))
+  fewest = splitting.map(set => size_of(set)).min()
+  splitting.filter(set => size_of(set) == fewest).map(set => @nodes_in(set)).sorted()
+}
+
 // The whole network, and each connected set that no larger set around it is as tough as. Each comes
 // with its connectivity.
 pub fn Model.blocks(self) -> Map<Int, Int> {

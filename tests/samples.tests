@@ -57,6 +57,27 @@ pub fn ring(size: Int, reach: Int) -> List<(Int, Int)> {
   List.filled_by(size * reach, i => (i / reach, (i / reach + i % reach + 1) % size))
 }
 
+// Layers of a few nodes in a row or a ring, which are joined by a link from each node to the next
+// layer, and by others at random. These have many smallest separators, which cross each other.
+pub fn layered_links(edit rng: random.Rng, size: Int) -> List<(Int, Int)> {
+  var nodes = List.filled_by(size, node => node), links = List<(Int, Int)>()
+  rng.shuffle(edit nodes)
+  width = rng.between(1, 4)
+  percent = rng.between(0, 40)
+  is_ring = rng.below(3) == 0
+  for at, node in nodes {
+    start = at - at % width
+    for other in start..at { links.push((nodes[other], node)) }
+    for other in start + width..start + 2 * width {
+      if (other < size or is_ring) and (other == at + width or rng.below(100) < percent) {
+        links.push((node, nodes[other % size]))
+      }
+    }
+  }
+
+  links
+}
+
 pub data Dominoes { size: Int, links: List<(Int, Int)>, groups: List<List<Int>> }
 
 // A row of tough groups that can only be cut off one after another, since each is held by the ones
