@@ -3,6 +3,11 @@
 //
 //     found = cohesion.find_blocks([("ann", "bo"), ("bo", "cy"), ("cy", "ann"), ("cy", "di")])
 //     for block in found.blocks { Console.print("{block.connectivity}: {block.members}") }
+//
+// It also shows every weak spot of a group: whom it hangs on, and who would be lost with them.
+//
+//     index = cohesion.index_links(links)
+//     for spot in cohesion.find_weak_spots(index, group).weak_spots { … }
 
 pub module
 
@@ -10,9 +15,14 @@ import ./src/blocks {
   are_breadth_first, are_listed_once, are_maximal, are_nested, have_nearest_parents, miss_nothing,
 }
 import ./src/levels { are_highest, highest }
+import ./src/link_index
 import ./src/numbering { are_the_nodes, named_blocks }
+import ./src/weak_spots { report_on }
 
 pub type Block<Node> = blocks.Block<Node>
+pub type LinkIndex<Node: Key> = link_index.LinkIndex<Node>
+pub type WeakSpot<Node> = weak_spots.WeakSpot<Node>
+pub type WeakSpotReport<Node> = weak_spots.WeakSpotReport<Node>
 
 // Every list and map of nodes here is in the order that the nodes were first mentioned.
 pub data Hierarchy<Node: Key> {
@@ -59,4 +69,22 @@ pub fn find_blocks<Node: Key + Copy + Owned>(
     depths: highest(found, found.map(block => block.depth)),
     blocks: found,
   }
+}
+
+// Reads a network's links once, as `find_blocks` would, so that `find_weak_spots` needn't read them
+// all for each group.
+pub fn index_links<Node: Key + Copy + Owned>(links: [(Node, Node)]) -> LinkIndex<Node> {
+  LinkIndex<Node>.new(links)
+}
+
+// Returns a group's smallest separators, worst first, with the members that each cuts off. A group
+// is any list of nodes, and only the links between them count. A repeated member counts once.
+//
+// A small group can have a billion weak spots, so at most `limit` of them are listed.
+pub fn find_weak_spots<Node: Key + Copy + Owned>(
+  index: LinkIndex<Node>,
+  group: [Node],
+  limit: Size = 10_000,
+) -> WeakSpotReport<Node> {
+  report_on(index, group, limit)
 }

@@ -18,3 +18,18 @@ test "the karate club's blocks" {
 
     """
 }
+
+test "the weak spots of the karate club's block of 28" {
+  links = friends.flat_map(((member, others)) => others.map(other => (member, other)))
+  group = cohesion.find_blocks(links).blocks[1].members.sorted()
+  report = cohesion.find_weak_spots(cohesion.index_links(links), group)
+  expect group.size == 28 and report.connectivity == 2 and report.is_complete
+  expect report.key_members == [1, 2, 3, 4, 30, 33, 34]
+  expect report.weak_spots.map(spot => "{spot.separator} {spot.cut_off} {spot.cut_off_count}") == [
+    "[33, 34] [[15], [16], [19], [21], [23]] 5",
+    "[1, 2] [[18], [22]] 2",
+    "[1, 4] [[13]] 1",
+    "[3, 34] [[10]] 1",
+    "[30, 34] [[27]] 1",
+  ]
+}
