@@ -5,14 +5,14 @@ import cohesion { Hierarchy }
 import graph
 import random
 
-type Links = List<(Int, Int)>
+pub type Links = List<(Int, Int)>
 
 // Each node is linked to the next `reach` nodes.
-fn ring(size: Int, reach: Int) -> Links {
+pub fn ring(size: Int, reach: Int) -> Links {
   List.filled_by(size * reach, i => (i / reach, (i / reach + i % reach + 1) % size))
 }
 
-fn grid(side: Int) -> Links {
+pub fn grid(side: Int) -> Links {
   var links = Links()
   for node in 0..side * side {
     if node % side > 0 { links.push((node - 1, node)) }
@@ -22,12 +22,12 @@ fn grid(side: Int) -> Links {
   links
 }
 
-fn tree(size: Int) -> Links {
+pub fn tree(size: Int) -> Links {
   var rng = random.new(1)
   List.filled_by(size - 1, i => (i + 1, rng.below(i + 1)))
 }
 
-fn add_clique(edit links: Links, nodes: [Int]) {
+pub fn add_clique(edit links: Links, nodes: [Int]) {
   for i, b in nodes {
     for a in nodes[..i] { links.push((a, b)) }
   }
@@ -41,7 +41,7 @@ fn chain(count: Int) -> Links {
 }
 
 // Cliques of four that all share node 0.
-fn windmill(count: Int) -> Links {
+pub fn windmill(count: Int) -> Links {
   var links = Links()
   for i in 0..count { add_clique(edit links, [0, 3 * i + 1, 3 * i + 2, 3 * i + 3]) }
   links
@@ -73,13 +73,13 @@ fn braid(count: Int) -> Links {
   links
 }
 
-fn scattered(size: Int, count: Int) -> Links {
+pub fn scattered(size: Int, count: Int) -> Links {
   var rng = random.new(3)
   List.filled_by(count, _ => (rng.below(size), rng.below(size)))
 }
 
 // Teams of two to six, as of a paper's authors. Those who are in many teams tend to join more.
-fn teams(count: Int) -> Links {
+pub fn teams(count: Int) -> Links {
   var rng = random.new(4), links = Links(), seats: List<Int> = [0]
   for _ in 0..count {
     team = List.filled_by(rng.between(2, 6), i => {
@@ -95,7 +95,7 @@ fn teams(count: Int) -> Links {
 
 // Random points in a square, linked when they're near each other, so that each has about 13 links.
 // With 100,000 points in a unit square, near is within 0.0065.
-fn nearby(size: Int) -> Links {
+pub fn nearby(size: Int) -> Links {
   reach = 6_500
   side = (10_000_000 * size).isqrt()
   var rng = random.new(5), links = Links(), cells = Map<(Int, Int), List<Int>>()

@@ -1,0 +1,152 @@
+// Asks for the weak spots of large groups, checks what's known about them, and prints the times. An
+// argument sets the rough size of those whose size the ticket didn't give.
+
+import cohesion { WeakSpot, WeakSpotReport }
+import ./large { Links, add_clique, grid, nearby, ring, scattered, teams, tree, windmill }
+
+data WrongAnswer { group: Text, what: Text }
+
+fn check(name: Str, what: Str, is_right: Bool) {
+  if not is_right { fail WrongAnswer { group: name, what } }
+}
+
+fn from_to(first: Int, last: Int) -> List<Int> { List.filled_by(last - first + 1, i => first + i) }
+
+// Asks about a group, and prints how long that took with the indexing.
+fn timed(name: Str, links: Links, group: [Int], limit: Size = 10_000) -> WeakSpotReport<Int> {
+  start = Clock.monotonic()
+  report = cohesion.find_weak_spots(cohesion.index_links(links), group, limit)
+  time = Clock.monotonic() - start
+  Console.print(
+    "{name}: {group.size} members, {links.size} links, connectivity {report.connectivity}, {report.weak_spots.size} weak spots, {time.ms()} ms"
+  )
+
+  separators = Set.of(report.weak_spots.map(spot => spot.separator))
+  check(name, "a weak spot is repeated", separators.size == report.weak_spots.size)
+  check(name, "the list is too short", report.is_complete or separators.size == limit)
+  report
+}
+
+// `expected` is the connectivity, and how many weak spots and key members there are.
+fn check_counts(name: Str, links: Links, expected: (Int, Int, Int)) {
+  report = timed(name, links, Set.of(links.flat_map(((a, b)) => [a, b].list())).keys().sorted())
+  counts = (report.connectivity, report.weak_spots.size, report.key_members.size)
+  check(name, "{counts}", counts == (expected.0, min(expected.1, 10_000), expected.2))
+  check(name, "it's wrong about being complete", report.is_complete == (expected.1 <= 10_000))
+}
+
+fn within_ten_seconds<E>(name: Str, work: fn() fails E) {
+  start = Clock.monotonic()
+  work()
+  check(name, "it took too long", Clock.monotonic() - start < 10s)
+}
+
+fn twin_teams() {
+  var links = from_to(1, 30).map(i => (i, i + 30))
+  add_clique(edit links, from_to(1, 30))
+  add_clique(edit links, from_to(31, 60))
+  report = timed("twin teams", links, from_to(1, 60), limit: 100)
+  check("twin teams", "the connectivity", report.connectivity == 30)
+  check("twin teams", "the list", report.weak_spots.size == 100 and not report.is_complete)
+  check("twin teams", "the key members", report.key_members == from_to(1, 60))
+
+  // Each weak spot has one end of each link between the teams, and isn't a whole team.
+  for spot in report.weak_spots {
+    ends = spot.separator.map(member => (member - 1) % 30 + 1).sorted()
+    check("twin teams", "{spot.separator}", ends == from_to(1, 30) and spot.cut_off.size == 1)
+  }
+}
+
+fn row_of_teams() {
+  var links = Links()
+  for i in 0..1000 { add_clique(edit links, from_to(3 * i + 1, 3 * i + 5)) }
+  report = timed("row of teams", links, from_to(1, 3002))
+  counts = (report.connectivity, report.key_members.size, report.weak_spots.size)
+  check("row of teams", "{counts}", counts == (2, 1998, 999) and report.is_complete)
+  check(
+    "row of teams",
+    "the worst",
+    report.weak_spots[0]
+      == WeakSpot { separator: [1501, 1502], cut_off: [from_to(1503, 3002)], cut_off_count: 1500 },
+  )
+}
+
+// Asks about every block in turn, and prints how long that took.
+fn each_block(name: Str, links: Links) -> List<WeakSpotReport<Int>> {
+  blocks = cohesion.find_blocks(links).blocks
+  start = Clock.monotonic()
+  index = cohesion.index_links(links)
+  reports = blocks.map(block => cohesion.find_weak_spots(index, block.members))
+  time = Clock.monotonic() - start
+  Console.print(
+    "each block of {name}: {blocks[0].members.size} nodes, {links.size} links, {blocks.size} blocks, {time.ms()} ms"
+  )
+
+  for at, block in blocks {
+    report = reports[at]
+    check(name, "a connectivity", report.connectivity == block.connectivity)
+    own = block.separator else continue
+    is_listed = report.weak_spots.any(spot => spot.separator == own)
+    check(name, "{own} is missing", is_listed or not report.is_complete)
+    check(name, "{own} aren't key members", own.all(member => report.key_members.has(member)))
+  }
+
+  reports
+}
+
+fn separate_rings() {
+  links = List.filled_by(80_000, i => (i + 1, i - i % 4 + (i + 1) % 4 + 1))
+  reports = each_block("separate rings", links)
+  check("rings", "the counts", reports.size == 20_001 and reports.all(report => report.is_complete))
+  whole = reports[0].weak_spots.map(spot => (spot.separator, spot.cut_off_count, spot.cut_off.size))
+  check("rings", "the whole network", whole == [([], 79_996, 19_999)])
+  check(
+    "rings",
+    "the first ring",
+    reports[1].weak_spots == [
+      WeakSpot { separator: [1, 3], cut_off: [[4]], cut_off_count: 1 },
+      WeakSpot { separator: [2, 4], cut_off: [[3]], cut_off_count: 1 },
+    ],
+  )
+}
+
+// Each of the many is linked to each of a few hubs.
+fn hubs(count: Int, many: Int) -> Links {
+  List.filled_by(count * many, i => (i % count, count + i / count))
+}
+
+// Cliques in a row, where each member is linked to the same one of the next.
+fn column(width: Int, count: Int) -> Links {
+  var links = List.filled_by(width * (count - 1), i => (i, i + width))
+  for i in 0..count {
+    add_clique(edit links, List.filled_by(width, j => width * i + j))
+  }
+
+  links
+}
+
+fn main() {
+  size = match Env.args() {
+    [] => 3_000
+    [arg] => arg.to_int() else panic("the size should be a number")
+    else => panic("there should be at most one argument")
+  }
+
+  within_ten_seconds("twin teams", twin_teams)
+  within_ten_seconds("row of teams", row_of_teams)
+  within_ten_seconds("separate rings", separate_rings)
+
+  // Every block has the hub, whose links mustn't be read for each one.
+  within_ten_seconds("windmill", () => { _ = each_block("windmill", windmill(40_000)) })
+
+  check_counts("path", ring(size, 1)[1..].list(), (1, size - 2, size - 2))
+  check_counts("ring", ring(size, 1), (2, size * (size - 3) / 2, size))
+  check_counts("thick ring", ring(size, 5), (10, size * (size - 11) / 2, size))
+  check_counts("grid", grid(size.isqrt()), (2, 4, 8))
+  check_counts("three hubs", hubs(3, size), (3, 1, 3))
+  check_counts("column", column(5, size / 5), (5, 31 * (size / 5) - 32, size / 5 * 5))
+  _ = each_block("tree", tree(size))
+  _ = each_block("sparse", scattered(size, 5 * size))
+  _ = each_block("teams", teams(size))
+  _ = each_block("nearby", nearby(size))
+}
