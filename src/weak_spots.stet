@@ -6,6 +6,7 @@ import ./network { Network }
 import ./renaming { renamed }
 import ./separators { Separators, smallest_separators }
 import ./splitting { sides }
+import ./thinning { thinned }
 
 // A smallest separator of a group. Without it, the other members fall into two or more sides. The
 // largest side stays, or on a tie the one with the earliest member.
@@ -41,11 +42,13 @@ pub fn report_on<Node: Key + Copy + Owned>(
   connectivity = weakest.connectivity
   if weakest.separator is none { return WeakSpotReport { connectivity } }
 
-  Separators { found, is_key } = smallest_separators(network, connectivity, limit)
+  // Each weak spot takes a pass over the links, so it pays to have few.
+  thin = thinned(network, connectivity)
+  Separators { found, is_key } = smallest_separators(thin, connectivity, limit)
   listed = found.keys().first_items(limit).sorted()
 
   // The sort keeps ties in the order of their separators.
-  var weak_spots = listed.map(separator => weak_spot(network, separator, names))
+  var weak_spots = listed.map(separator => weak_spot(thin, separator, names))
   weak_spots.sort_by_int(spot => -spot.cut_off_count)
   WeakSpotReport {
     connectivity,

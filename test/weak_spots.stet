@@ -125,6 +125,13 @@ fn column(width: Int, count: Int) -> Links {
   links
 }
 
+// A clique, with a chain of 200 that leaves one of its members and comes back to another.
+fn handled_clique(size: Int) -> Links {
+  var links = ring(202, 1)
+  add_clique(edit links, from_to(200, 199 + size))
+  links
+}
+
 fn main() {
   size = match Env.args() {
     [] => 3_000
@@ -138,6 +145,11 @@ fn main() {
 
   // Every block has the hub, whose links mustn't be read for each one.
   within_ten_seconds("windmill", () => { _ = each_block("windmill", windmill(40_000)) })
+
+  // Nor must all the clique's links be read for each weak spot.
+  within_ten_seconds("clique with a handle", () => {
+    check_counts("clique with a handle", handled_clique(2_000), (2, 202 * 199 / 2, 202))
+  })
 
   check_counts("path", ring(size, 1)[1..].list(), (1, size - 2, size - 2))
   check_counts("ring", ring(size, 1), (2, size * (size - 3) / 2, size))
