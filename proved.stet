@@ -6,7 +6,7 @@
 must not panic
 must terminate
 
-import ./cohesion { Hierarchy, find_blocks }
+import ./cohesion { Hierarchy, WeakSpotReport, find_blocks, find_weak_spots, index_links }
 
 pub fn blocks_of_ints(links: [(Int, Int)], nodes: [Int]) -> Hierarchy<Int> {
   find_blocks(links, nodes)
@@ -14,4 +14,16 @@ pub fn blocks_of_ints(links: [(Int, Int)], nodes: [Int]) -> Hierarchy<Int> {
 
 pub fn blocks_of_texts(links: [(Text, Text)], nodes: [Text]) -> Hierarchy<Text> {
   find_blocks(links, nodes)
+}
+
+pub fn weak_spots_of_ints(links: [(Int, Int)], group: [Int], limit: Size) -> WeakSpotReport<Int> {
+  find_weak_spots(index_links(links), group, limit)
+}
+
+pub fn weak_spots_of_texts(
+  links: [(Text, Text)],
+  group: [Text],
+  limit: Size,
+) -> WeakSpotReport<Text> {
+  find_weak_spots(index_links(links), group, limit)
 }

@@ -81,3 +81,10 @@ pub spec fn has_at_least(flags: [Bool], k: Int) -> Bool {
     removed.size >= k or any node, flag in flags { flag and not removed.has(node) }
   }
 }
+
+// Without any `k` nodes or fewer, both networks fall into the same sides.
+pub spec fn split_alike(a: Network, b: Network, k: Int) -> Bool {
+  a.size() == b.size() and every division: Division<Int> {
+    division.removed.size > k or is_clean(a, division) == is_clean(b, division)
+  }
+}

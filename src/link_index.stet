@@ -1,41 +1,64 @@
 // Looks up the links among a group of nodes, without reading the rest of the network.
 
 import ./network { Network }
+import ./renaming { stands_for }
 
 // A network's links, arranged so that it's cheap to ask about one group after another.
-pub type LinkIndex<Node: Key> { neighbors: Map<Node, Set<Node>> }
-
-// A link's direction doesn't matter. One that's repeated, or that joins a node to itself, adds
-// nothing.
-pub fn LinkIndex.new<Node: Key + Copy + Owned>(links: [(Node, Node)]) -> LinkIndex<Node> {
-  var neighbors = Map<Node, Set<Node>>()
-  for (a, b) in links {
-    neighbors.get_or_insert(a, Set()).add(b)
-    neighbors.get_or_insert(b, Set()).add(a)
+pub type LinkIndex<Node: Key> {
+  pairs: Set<(Node, Node)>,
+  // For each node, the other ends of the links that start with it.
+  ends: Map<Node, List<Node>>,
+}
+  claim every pair in @pairs { @ends.get(pair.0) is some(row) and row.has(pair.1) }
+  claim every start, row in @ends {
+    every end in row { @pairs.has((start, end)) }
   }
 
-  LinkIndex { neighbors }
+// The links that it was made from, without repeats.
+pub spec fn LinkIndex.links<Node: Key + Copy>(self) -> List<(Node, Node)> { @pairs.keys() }
+
+pub fn LinkIndex.new<Node: Key + Copy + Owned>(links: [(Node, Node)]) -> LinkIndex<Node> {
+  claim every link: (Node, Node) { result.links().has(link) == links.has(link) }
+
+  pairs = Set.of(links)
+  var ends = Map<Node, List<Node>>()
+  for (start, end) in pairs { ends.get_or_insert(start, []).push(end) }
+  LinkIndex { pairs, ends }
 }
 
 // Returns the network of just these members. Its node i stands for their ith key.
 internal fn LinkIndex.among<Node: Key + Copy + Owned>(self, members: Set<Node>) -> Network {
-  var pairs = List<(Int, Int)>()
+  claim stands_for(result, members.keys(), @links())
+
+  var inner = List<(Int, Int)>()
   for at in 0..members.size {
-    near = @neighbors.get(members.key_at(at)) else continue
-    for other in positions_in(members, near) {
-      if other < at { pairs.push((other, at)) }
+    invariant every link in inner { 0 <= link.0 < at and 0 <= link.1 < members.size }
+    invariant every i in 0..at {
+      every j, end in members.keys() { inner.has((i, j)) == @pairs.has((members.keys()[i], end)) }
     }
+
+    inner.append(@ends_among(members, members.key_at(at)).map(end => (at, end)))
   }
 
-  Network.new(members.size, pairs)
+  Network.new(members.size, inner)
 }
 
-// Returns the positions of the members that are in `near`.
-fn positions_in<Node: Key + Copy + Owned>(members: Set<Node>, near: Set<Node>) -> List<Int> {
-  // A hub can be in as many small groups as it has links, so those mustn't be read for each one.
-  if near.size > members.size {
-    List.filled_by(members.size, at => at).filter(at => near.has(members.key_at(at)))
+// Returns the positions of the members that a link from `start` ends with.
+fn LinkIndex.ends_among<Node: Key + Copy + Owned>(
+  self,
+  members: Set<Node>,
+  start: Node,
+) -> List<Int> {
+  claim every at: Int {
+    result.has(at) == (0 <= at < members.size and @pairs.has((start, members.keys()[at])))
+  }
+
+  row = @ends.get(start) else return []
+
+  // A hub can be in as many small groups as it has links, so its row mustn't be read for each one.
+  if row.size > members.size {
+    List.filled_by(members.size, at => at).filter(at => @pairs.has((start, members.key_at(at))))
   } else {
-    near.filter_map(node => members.position(node))
+    row.filter_map(end => members.position(end))
   }
 }
