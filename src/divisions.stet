@@ -1,6 +1,6 @@
 // What it means to split a network. Only claims use these definitions.
 
-import ./network { Network }
+import ./network { Network, is_rising }
 
 // An attempt to split a network: some nodes are removed, and the others are either in `side` or
 // not. A network falls apart exactly if this can be done with nodes on both sides and no link
@@ -9,6 +9,10 @@ pub spec data Division<Node: Key + Copy> { removed: List<Node>, side: List<Node>
 
 pub spec fn Division.parts(self, a: Node, b: Node) -> Bool {
   not @removed.has(a) and not @removed.has(b) and @side.has(a) != @side.has(b)
+}
+
+pub spec fn Division.joins(self, a: Node, b: Node) -> Bool {
+  not @removed.has(a) and not @removed.has(b) and @side.has(a) == @side.has(b)
 }
 
 // No link goes from one side to the other.
@@ -86,5 +90,32 @@ pub spec fn has_at_least(flags: [Bool], k: Int) -> Bool {
 pub spec fn split_alike(a: Network, b: Network, k: Int) -> Bool {
   a.size() == b.size() and every division: Division<Int> {
     division.removed.size > k or is_clean(a, division) == is_clean(b, division)
+  }
+}
+
+// The division removes at most `k` nodes, and leaves this one on a side that has no target.
+pub spec fn strands(
+  network: Network,
+  division: Division<Int>,
+  node: Int,
+  is_target: [Bool],
+  k: Int,
+) -> Bool {
+  is_threat(network, division, k + 1)
+    and not division.removed.has(node)
+    and every target, flag in is_target { not (flag and division.joins(node, target)) }
+}
+
+// Each is a separator of `k` nodes, in rising order.
+pub spec fn are_separators(network: Network, found: [List<Int>], k: Int) -> Bool {
+  every nodes in found {
+    is_rising(nodes) and nodes.size == k and is_separator(network, nodes)
+  }
+}
+
+// Some separator of at most `k` nodes has this one.
+pub spec fn is_in_a_separator(network: Network, node: Int, k: Int) -> Bool {
+  any division: Division<Int> {
+    division.removed.size <= k and splits(network, division) and division.removed.has(node)
   }
 }

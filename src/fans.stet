@@ -111,7 +111,12 @@ internal fn FanSearch.find_bottleneck(
   bottleneck
 }
 
-pub fn FanSearch.clear(edit self) { @flow.clear() }
+pub fn FanSearch.clear(edit self) {
+  claim @flow.is_empty(old @flow.feeder.size)
+  claim @is_between_rounds() == (old self).is_between_rounds()
+
+  @flow.clear()
+}
 
 // Adds paths until there are `wanted`, or else returns the bottleneck.
 internal fn FanSearch.widen(

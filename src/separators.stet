@@ -5,9 +5,16 @@
 // anchors. Then some side has no anchor. As the other nodes become anchors in turn, the first one
 // from that side has the separator as a bottleneck of its fan to the anchors.
 
+part proofs/separators
+
 import ./anchors { Anchors }
-import ./bottlenecks { Fan, Side }
-import ./fans { FanSearch, has_direct_fan }
+import ./bottlenecks { Fan, Side, is_found }
+import ./divisions {
+  Division, are_separators, has_at_least, is_in_a_separator, is_tied, splits, strands, withstands,
+}
+import ./fans { Cut, FanSearch, count_targets, has_direct_fan }
+import ./flows { paths_tie }
+import ./groups { one_is_left }
 import ./network { Network }
 
 pub data Separators {
@@ -17,33 +24,109 @@ pub data Separators {
   is_key: List<Bool>,
 }
 
+// Nothing has been found or flagged by mistake.
+pub spec fn Separators.are_real(self, network: Network, k: Int) -> Bool {
+  are_separators(network, @found.keys(), k)
+    and @is_key.size == network.size()
+    and every node, flag in @is_key { not flag or is_in_a_separator(network, node, k) }
+}
+
+// The nodes that the division removes are flagged, and have been found unless there were too many.
+pub spec fn Separators.cover(self, division: Division<Int>, limit: Int) -> Bool {
+  (@found.size > limit or is_found(division, @found.keys()))
+    and every node in division.removed { @is_key.get(node) == true }
+}
+
 // `k` is the network's connectivity, and its nodes mustn't all be linked to each other.
 internal fn smallest_separators(network: Network, k: Size, limit: Size) -> Separators {
+  proved require withstands(network, k), k + 1 < network.size()
+  claim result.are_real(network, k)
+  claim every division: Division<Int> {
+    if division.removed.size <= k and splits(network, division) { result.cover(division, limit) }
+  }
+
   var separators = Separators { is_key: List.filled(network.size(), false) }
   var seeded = Anchors.new(network)
   seeds = copy seeded.order[..k + 1]
-  for seed in seeds {
+  for at, seed in seeds {
+    invariant seeded.is_anchor.size == network.size() and separators.are_real(network, k)
+    invariant every node, flag in seeded.is_anchor { flag == seeds[..at].has(node) }
+    invariant only_miss_those_with(seeds[..at], separators, network, k, limit)
+
     seeded.add(network, seed, k + 1)
     var anchors = copy seeded
     anchors.add_all(network, network.neighbors[seed], k + 1)
+    proof seed_has_enough_anchors(network, k, seed, anchors.is_anchor)
+    spec before = separators
+    spec is_anchor = anchors.is_anchor
     separators.sweep(network, anchors, k, limit)
+    proof seed_is_done(seeds[..at], seed, is_anchor, before, separators, network, k, limit)
+    prove seeds[..at + 1] == seeds[..at] + [seed]
   }
 
+  proof none_has_every_seed(seeds, separators, network, k, limit)
   separators
 }
 
 // Finds the separators that cut some nodes off from all the first anchors.
 fn Separators.sweep(edit self, network: Network, take first: Anchors, k: Size, limit: Size) {
+  proved require withstands(network, k), k + 1 < network.size(), @are_real(network, k)
+  proved require first.is_anchor.size == network.size(), has_at_least(first.is_anchor, k + 1)
+  claim terminates
+  claim @are_real(network, k) and @has_grown_from(old self, limit)
+  claim every division: Division<Int> {
+    every node in 0..network.size() {
+      if strands(network, division, node, old first.is_anchor, k) { @cover(division, limit) }
+    }
+  }
+
   var search = FanSearch.new(network), side = Side.new(network), anchors = first
   while anchors.next() is some(source) {
-    if not has_direct_fan(network, source, anchors.is_anchor, k + 1)
-        and search.widen(network, source, anchors.is_anchor, k + 1) is not none {
-      fan = Fan { network, flow: search.flow, source, is_target: anchors.is_anchor }
-      fan.list_separators(edit side, limit, edit @found)
-      fan.flag_separators(edit side, edit @is_key)
-    }
+    decreases anchors.count_left()
+    invariant search.is_ready(network) and side.is_inside.size == network.size()
+    invariant anchors.is_anchor.size == network.size() and has_at_least(anchors.is_anchor, k + 1)
+    invariant @are_real(network, k) and @has_grown_from(old self, limit)
+    invariant @is_sweeping(network, old first.is_anchor, anchors.is_anchor, k, limit)
 
-    search.clear()
+    spec before = self
+    spec is_anchor = anchors.is_anchor
+    @probe(network, source, anchors.is_anchor, k, limit, edit search, edit side)
     anchors.add(network, source, k + 1)
+    proof still_sweeping(before, self, network, old first.is_anchor, is_anchor, source, k, limit)
   }
+}
+
+// Finds the separators that cut the source off from all the targets.
+fn Separators.probe(
+  edit self,
+  network: Network,
+  source: Int,
+  is_target: [Bool],
+  k: Size,
+  limit: Size,
+  edit search: FanSearch,
+  edit side: Side,
+) {
+  proved require withstands(network, k), k + 1 < network.size(), @are_real(network, k)
+  proved require is_target.size == network.size(), is_target.get(source) == false
+  proved require has_at_least(is_target, k + 1)
+  proved require search.is_ready(network), side.is_inside.size == network.size()
+  claim search.is_ready(network) and side.is_inside.size == network.size()
+  claim @are_real(network, k) and @has_grown_from(old self, limit)
+  claim every division: Division<Int> {
+    if strands(network, division, source, is_target, k) { @cover(division, limit) }
+  }
+
+  if has_direct_fan(network, source, is_target, k + 1) { return }
+
+  bottleneck = search.widen(network, source, is_target, k + 1)
+  proof paths_tie(search.flow, network, source, is_target)
+  if bottleneck is some(cut) {
+    proof no_cut_is_narrower(cut, network, source, is_target, k)
+    fan = Fan { network, flow: search.flow, source, is_target }
+    fan.list_separators(edit side, limit, edit @found)
+    fan.flag_separators(edit side, edit @is_key)
+  }
+
+  search.clear()
 }
