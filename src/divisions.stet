@@ -119,3 +119,16 @@ pub spec fn is_in_a_separator(network: Network, node: Int, k: Int) -> Bool {
     division.removed.size <= k and splits(network, division) and division.removed.has(node)
   }
 }
+
+// These nodes are one whole piece of what's left without the separator.
+pub spec fn is_side(network: Network, separator: [Int], side: [Int]) -> Bool {
+  side.size > 0
+    and side.all_distinct(node => node)
+    and (every node in side { 0 <= node < network.size() and not separator.has(node) })
+    and is_clean(network, Division { removed: separator, side })
+    and every division: Division<Int> {
+      if division.removed == separator and is_clean(network, division) {
+        every node in side { division.side.has(node) == division.side.has(side[0]) }
+      }
+    }
+}

@@ -63,6 +63,28 @@ pub spec fn is_measured<Node: Key + Copy>(
   }
 }
 
+// The side is connected in itself, and only the separator joins it to the other members.
+pub spec fn is_whole_side<Node: Key + Copy>(
+  links: [(Node, Node)],
+  members: [Node],
+  separator: [Node],
+  side: [Node],
+) -> Bool {
+  side.size > 0
+    and side.all_distinct(node => node)
+    and (every node in side { members.has(node) and not separator.has(node) })
+    and stays_connected(links, side, 1)
+    and every a in side {
+      every b in members {
+        not is_listed(links, a, b) or side.has(b) or separator.has(b)
+      }
+    }
+}
+
+pub spec fn share_no_node<Node: Exact>(a: [Node], b: [Node]) -> Bool {
+  every node in a { not b.has(node) }
+}
+
 // Any nodes at all, with a guess at their connectivity.
 pub spec data Group<Node: Key + Copy> { members: List<Node>, k: Int }
 

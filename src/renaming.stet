@@ -1,9 +1,10 @@
 // Carries facts between a network of numbered nodes and the links that it stands for. That's needed
 // twice: a piece's nodes stand for the whole network's, and those stand for the caller's.
 
-import ./divisions { Division, is_complete, is_separator, splits, withstands }
+import ./divisions { Division, is_clean, is_complete, is_separator, is_side, splits, withstands }
 import ./groups {
-  Group, are_all_linked, divides, is_measured, is_split_by, is_within, stays_connected,
+  Group, are_all_linked, divides, is_measured, is_split_by, is_whole_side, is_within,
+  stays_connected,
 }
 import ./network { Network, is_listed }
 
@@ -199,6 +200,46 @@ proof fn splits_is_divides(network: Network, nodes: [Int], division: Division<In
       every b in row {
         is_listed(network.links(), nodes[a], nodes[b]) and not division.parts(a, b)
       }
+    }
+  }
+}
+
+pub proof fn side_alike<Node: Key + Copy>(
+  network: Network,
+  names: [Node],
+  links: [(Node, Node)],
+  separator: [Int],
+  named_separator: [Node],
+  side: [Int],
+  named_side: [Node],
+) {
+  require stands_for(network, names, links), is_side(network, separator, side)
+  require is_renaming(separator, names, named_separator), is_renaming(side, names, named_side)
+  claim is_whole_side(links, names, named_separator, named_side)
+
+  side_is_connected(network, separator, side)
+  connected_alike(network, names, links, side, named_side, 1)
+  prove every at, name in names { named_side.has(name) == side.has(at) }
+  prove every at, name in names { named_separator.has(name) == separator.has(at) }
+}
+
+// Whatever split the side by itself would, with the separator, split it in the network.
+proof fn side_is_connected(network: Network, separator: [Int], side: [Int]) {
+  require is_side(network, separator, side)
+  claim stays_connected(network.links(), side, 1)
+
+  prove every inner: Division<Int> {
+    inner.removed.size >= 1 or not divides(network.links(), side, inner)
+  } by {
+    if inner.removed.size == 0 and divides(network.links(), side, inner) {
+      half = side.filter(node => inner.side.has(node))
+      prove every a, row in network.neighbors {
+        every b in row {
+          is_listed(network.links(), a, b) and (not half.has(a) or half.has(b) or separator.has(b))
+        }
+      }
+
+      prove is_clean(network, Division { removed: separator, side: half })
     }
   }
 }

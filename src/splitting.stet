@@ -6,7 +6,7 @@
 part proofs/splitting
 
 import ./anchors { Anchors }
-import ./divisions { Division, is_clean, is_separator }
+import ./divisions { Division, is_clean, is_separator, is_side }
 import ./fans { Cut, FanSearch, has_direct_fan }
 import ./groups {
   Group, divides, is_in_one_of, is_within, member_has_k_neighbors, members_are_linked, one_is_left,
@@ -161,7 +161,7 @@ fn well_linked(network: Network, floor: Size) -> List<Int> {
   nodes_marked(is_kept, true)
 }
 
-fn nodes_marked(flags: [Bool], mark: Bool) -> List<Int> {
+pub fn nodes_marked(flags: [Bool], mark: Bool) -> List<Int> {
   claim is_rising(result) and result.size == flags.count(flag => flag == mark)
   claim every node: Int { result.has(node) == (flags.get(node) == mark) }
 
@@ -242,13 +242,28 @@ fn cuts_from(take first: Anchors, network: Network, floor: Size) -> List<Cut> {
 internal fn sides(network: Network, separator: [Int]) -> List<Cut> {
   proved require is_separator(network, separator), is_rising(separator)
   claim result.size > 0 and are_small_cuts(result, network, separator.size)
-  claim every cut in result { cut.is_real(network) }
+  claim every cut in result {
+    cut.is_real(network) and is_side(network, separator, cut.side)
+  }
+
+  claim every node in 0..network.size() {
+    separator.has(node) or any cut in result { cut.side.has(node) }
+  }
 
   var is_placed = network.flags(separator), cuts = List<Cut>()
   for start in 0..network.size() {
     invariant are_small_cuts(cuts, network, separator.size) and are_flagged(cuts, is_placed)
     invariant every cut in cuts {
       cut.is_real(network) and every node in cut.side { not separator.has(node) }
+    }
+
+    invariant every cut in cuts { is_side(network, separator, cut.side) }
+    invariant every node, flag in is_placed {
+      if flag {
+        separator.has(node) or any cut in cuts { cut.side.has(node) }
+      } else {
+        node >= start
+      }
     }
 
     invariant cuts.size > 0

@@ -1,11 +1,17 @@
 // Says who would be lost with each smallest separator of a group.
 
+part proofs/weak_spots
+
 import ./connectivity { weakness }
+import ./divisions { Division, is_clean, is_separator, is_side, split_alike, splits, withstands }
+import ./groups {
+  are_all_linked, divides, is_whole_side, is_within, share_no_node, stays_connected,
+}
 import ./link_index { LinkIndex }
-import ./network { Network }
-import ./renaming { renamed }
+import ./network { Network, is_rising }
+import ./renaming { is_renaming, renamed, side_alike, stands_for }
 import ./separators { Separators, smallest_separators }
-import ./splitting { sides }
+import ./splitting { nodes_marked, sides }
 import ./thinning { thinned }
 
 // A smallest separator of a group. Without it, the other members fall into two or more sides. The
@@ -16,6 +22,31 @@ pub data WeakSpot<Node> {
   cut_off: List<List<Node>>,
   // How many members those sides hold in all.
   cut_off_count: Size,
+}
+
+// Removing the separator leaves just the sides that are cut off, and one that's no smaller.
+pub spec fn WeakSpot.is_right<Node: Key + Copy>(
+  self,
+  links: [(Node, Node)],
+  members: [Node],
+) -> Bool {
+  @separator.all_distinct(node => node)
+    and is_within(@separator, members)
+    and @cut_off.size > 0
+    and @cut_off_count == @cut_off.sum(side => side.size)
+    and (every side in @cut_off { is_whole_side(links, members, @separator, side) })
+    and (every j, later in @cut_off {
+      every i in 0..j {
+        share_no_node(@cut_off[i], later) and @cut_off[i].size >= later.size
+      }
+    })
+    and any staying: List<Node> {
+      is_whole_side(links, members, @separator, staying)
+        and (every side in @cut_off { share_no_node(staying, side) and staying.size >= side.size })
+        and every node in members {
+          @separator.has(node) or staying.has(node) or any side in @cut_off { side.has(node) }
+        }
+    }
 }
 
 // Every list of members here is in the order that the group first mentioned them.
@@ -35,42 +66,94 @@ pub fn report_on<Node: Key + Copy + Owned>(
   group: [Node],
   limit: Size,
 ) -> WeakSpotReport<Node> {
+  claim every spot in result.weak_spots {
+    spot.separator.size == result.connectivity
+      and spot.is_right(index.links(), Set.of(group).keys())
+  }
+
   members = Set.of(group)
   names = members.keys()
   network = index.among(members)
   weakest = weakness(network, 0)
   connectivity = weakest.connectivity
   if weakest.separator is none { return WeakSpotReport { connectivity } }
+  proof two_are_left(network, connectivity, weakest.separator)
 
   // Each weak spot takes a pass over the links, so it pays to have few.
   thin = thinned(network, connectivity)
-  Separators { found, is_key } = smallest_separators(thin, connectivity, limit)
-  listed = found.keys().first_items(limit).sorted()
+  proof splits_alike(thin, network, connectivity)
+  separators = smallest_separators(thin, connectivity, limit)
+  report = describe(thin, separators, names, connectivity, limit)
+  proof spots_are_right(thin, network, names, index.links(), separators, limit, report)
+  report
+}
+
+// Node i of the network is names[i].
+fn describe<Node: Key + Copy + Owned>(
+  network: Network,
+  separators: Separators,
+  names: [Node],
+  connectivity: Size,
+  limit: Size,
+) -> WeakSpotReport<Node> {
+  proved require separators.are_real(network, connectivity), names.size == network.size()
+  claim result.connectivity == connectivity and result.describes(network, separators, names, limit)
+
+  found = separators.found.keys()
+  listed = found[..min(found.size, limit)].sorted()
 
   // The sort keeps ties in the order of their separators.
-  var weak_spots = listed.map(separator => weak_spot(thin, separator, names))
+  var weak_spots = listed.map(separator => weak_spot(network, separator, names))
   weak_spots.sort_by_int(spot => -spot.cut_off_count)
   WeakSpotReport {
     connectivity,
     weak_spots,
-    key_members: renamed(network.nodes().filter(node => is_key[node]), names),
+    key_members: renamed(nodes_marked(separators.is_key, true), names),
     is_complete: found.size <= limit,
   }
 }
 
-// Node i of the network is names[i].
 fn weak_spot<Node: Key + Copy>(
   network: Network,
   separator: [Int],
   names: [Node],
 ) -> WeakSpot<Node> {
-  // The sides are found in the order of their earliest members, and the sort keeps that for ties.
-  var found = sides(network, separator)
-  found.sort_by_int(cut => -cut.side.size)
-  cut_off = found[1..].map(cut => renamed(cut.side.sorted(), names))
-  WeakSpot {
-    separator: renamed(separator, names),
-    cut_off,
-    cut_off_count: cut_off.sum(side => side.size),
+  proved require is_separator(network, separator),
+    is_rising(separator),
+    names.size == network.size()
+  claim result.is_at(separator, network, names)
+
+  // The first side stays.
+  all_sides = sides_by_size(network, separator)
+  var cut_off = List<List<Node>>(), count: Size = 0
+  for at in 1..all_sides.size {
+    invariant cut_off.size == at - 1 and count == cut_off.sum(side => side.size)
+    invariant count == all_sides[1..at].sum(side => side.size)
+    invariant every i, side in cut_off { is_renaming(all_sides[i + 1].sorted(), names, side) }
+
+    proof sides_are_few(all_sides[1..at + 1], names.size)
+    cut_off.push(renamed(all_sides[at].sorted(), names))
+    count += all_sides[at].size
   }
+
+  spot = WeakSpot { separator: renamed(separator, names), cut_off, cut_off_count: count }
+  prove spot.is_named(separator, all_sides, names)
+  spot
+}
+
+// Returns all the sides, larger ones first, and on a tie the one with the earliest node.
+fn sides_by_size(network: Network, separator: [Int]) -> List<List<Int>> {
+  proved require is_separator(network, separator), is_rising(separator)
+  claim are_all_sides(result, network, separator)
+
+  // They're found in the order of their earliest nodes, and the sort keeps that for ties.
+  var found = sides(network, separator).map(cut => cut.side)
+  prove every j, later in found {
+    every i in 0..j { share_no_node(found[i], later) }
+  }
+
+  spec unsorted = found
+  found.sort_by_int(side => -side.size)
+  proof sorted_sides_are_all(unsorted, found, network, separator)
+  found
 }

@@ -1,0 +1,226 @@
+part of weak_spots
+
+// The sides have only nodes below `size`, and none twice.
+spec fn fit_in(sides: [List<Int>], size: Int) -> Bool {
+  (every side in sides {
+    side.all_distinct(node => node) and every node in side { 0 <= node < size }
+  })
+    and every i, a in sides {
+      every j, b in sides { i == j or share_no_node(a, b) }
+    }
+}
+
+proof fn sides_are_few(sides: [List<Int>], size: Int) {
+  require fit_in(sides, size), size >= 0
+  claim sides.sum(side => side.size) <= size
+
+  flat_sides_are_distinct(sides, size)
+  pigeonhole_in_range(sides.flat_map(side => side), node => node, 0, size)
+}
+
+proof fn flat_sides_are_distinct(sides: [List<Int>], size: Int) {
+  require fit_in(sides, size)
+
+  spec nodes = sides.flat_map(side => side)
+  claim nodes.all_distinct(node => node) and nodes.size == sides.sum(side => side.size)
+
+  if sides.size > 0 {
+    rest = sides[..sides.size - 1]
+    flat_sides_are_distinct(rest, size)
+    prove nodes == rest.flat_map(side => side) + sides[sides.size - 1]
+  }
+}
+
+// These are all the sides that are left without the separator, larger ones first.
+spec fn are_all_sides(sides: [List<Int>], network: Network, separator: [Int]) -> Bool {
+  sides.size >= 2
+    and fit_in(sides, network.size())
+    and (every side in sides { is_side(network, separator, side) })
+    and (every j, later in sides {
+      every i in 0..j { sides[i].size >= later.size }
+    })
+    and every node in 0..network.size() {
+      separator.has(node) or any side in sides { side.has(node) }
+    }
+}
+
+proof fn sorted_sides_are_all(
+  unsorted: [List<Int>],
+  sides: [List<Int>],
+  network: Network,
+  separator: [Int],
+) {
+  require is_separator(network, separator), is_permutation(sides, unsorted)
+  require every side in unsorted { is_side(network, separator, side) }
+  require every j, later in unsorted {
+    every i in 0..j { share_no_node(unsorted[i], later) }
+  }
+
+  require every node in 0..network.size() {
+    separator.has(node) or any side in unsorted { side.has(node) }
+  }
+
+  require every j, later in sides {
+    every i in 0..j { sides[i].size >= later.size }
+  }
+
+  claim are_all_sides(sides, network, separator)
+
+  prove fit_in(unsorted, network.size())
+  prove fit_in(sides, network.size())
+}
+
+spec fn WeakSpot.is_named<Node: Key + Copy>(
+  self,
+  separator: [Int],
+  sides: [List<Int>],
+  names: [Node],
+) -> Bool {
+  is_renaming(separator, names, @separator)
+    and @cut_off.size == sides.size - 1
+    and @cut_off_count == @cut_off.sum(side => side.size)
+    and every at, side in @cut_off { is_renaming(sides[at + 1].sorted(), names, side) }
+}
+
+spec fn WeakSpot.is_at<Node: Key + Copy>(
+  self,
+  separator: [Int],
+  network: Network,
+  names: [Node],
+) -> Bool {
+  is_renaming(separator, names, @separator) and any sides: List<List<Int>> {
+    are_all_sides(sides, network, separator) and @is_named(separator, sides, names)
+  }
+}
+
+// A side of the thin network is one of the whole network, in any order.
+proof fn thin_side_is_whole(
+  thin: Network,
+  network: Network,
+  separator: [Int],
+  side: [Int],
+  ordered: [Int],
+) {
+  require split_alike(thin, network, separator.size), is_side(thin, separator, side)
+  require is_permutation(ordered, side)
+  claim is_side(network, separator, ordered)
+
+  prove is_clean(thin, Division { removed: separator, side: ordered })
+  prove side.has(ordered[0])
+}
+
+proof fn spot_is_right<Node: Key + Copy>(
+  thin: Network,
+  network: Network,
+  names: [Node],
+  links: [(Node, Node)],
+  separator: [Int],
+  sides: [List<Int>],
+  spot: WeakSpot<Node>,
+) {
+  require stands_for(network, names, links), split_alike(thin, network, separator.size)
+  require is_rising(separator), are_all_sides(sides, thin, separator)
+  require spot.is_named(separator, sides, names)
+  claim spot.is_right(links, names)
+
+  prove every at, side in spot.cut_off { is_whole_side(links, names, spot.separator, side) } by {
+    thin_side_is_whole(thin, network, separator, sides[at + 1], sides[at + 1].sorted())
+    side_alike(network, names, links, separator, spot.separator, sides[at + 1].sorted(), side)
+  }
+
+  staying = sides[0].map(node => names[node])
+  thin_side_is_whole(thin, network, separator, sides[0], sides[0])
+  side_alike(network, names, links, separator, spot.separator, sides[0], staying)
+  prove every node, name in names { spot.separator.has(name) == separator.has(node) }
+  prove every node, name in names { staying.has(name) == sides[0].has(node) }
+  prove every at, side in spot.cut_off {
+    side.size == sides[at + 1].size
+      and every node, name in names { side.has(name) == sides[at + 1].has(node) }
+  }
+
+  prove every j, later in spot.cut_off {
+    every i in 0..j { share_no_node(spot.cut_off[i], later) }
+  }
+
+  prove every side in spot.cut_off { share_no_node(staying, side) and staying.size >= side.size }
+  prove every node, name in names {
+    every at in 1..sides.size { not sides[at].has(node) or spot.cut_off[at - 1].has(name) }
+  }
+
+  prove every name in names {
+    spot.separator.has(name) or staying.has(name) or any side in spot.cut_off { side.has(name) }
+  }
+}
+
+proof fn two_are_left(network: Network, k: Int, separator: List<Int>?) {
+  require separator is some(nodes)
+    and nodes.size == k
+    and is_rising(nodes)
+    and is_separator(network, nodes)
+  claim k + 1 < network.size()
+
+  if separator is some(nodes) {
+    prove every a in 0..network.size() {
+      every b in 0..network.size() {
+        if a != b and not nodes.has(a) and not nodes.has(b) { k + 1 < network.size() }
+      }
+    } by {
+      if a != b and not nodes.has(a) and not nodes.has(b) {
+        pigeonhole_in_range(nodes + [a, b], node => node, 0, network.size())
+      }
+    }
+  }
+}
+
+proof fn splits_alike(thin: Network, network: Network, k: Int) {
+  require split_alike(thin, network, k)
+  claim every division: Division<Int> {
+    division.removed.size > k or splits(thin, division) == splits(network, division)
+  }
+
+  claim withstands(thin, k) == withstands(network, k)
+}
+
+// The report has a weak spot for each separator within the limit, and no other.
+spec fn WeakSpotReport.describes<Node: Key + Copy>(
+  self,
+  network: Network,
+  separators: Separators,
+  names: [Node],
+  limit: Int,
+) -> Bool {
+  found = separators.found.keys()
+  @weak_spots.size == min(found.size, limit)
+    and (every spot in @weak_spots {
+      any at in 0..@weak_spots.size { spot.is_at(found[at], network, names) }
+    })
+}
+
+proof fn spots_are_right<Node: Key + Copy>(
+  thin: Network,
+  network: Network,
+  names: [Node],
+  links: [(Node, Node)],
+  separators: Separators,
+  limit: Int,
+  report: WeakSpotReport<Node>,
+) {
+  require stands_for(network, names, links), split_alike(thin, network, report.connectivity)
+  require separators.are_real(thin, report.connectivity),
+    report.describes(thin, separators, names, limit)
+  claim every spot in report.weak_spots {
+    spot.separator.size == report.connectivity and spot.is_right(links, names)
+  } by {
+    prove every separator in separators.found.keys() {
+      every sides: List<List<Int>> {
+        if are_all_sides(sides, thin, separator) and spot.is_named(separator, sides, names) {
+          spot.is_right(links, names)
+        }
+      }
+    } by {
+      if are_all_sides(sides, thin, separator) and spot.is_named(separator, sides, names) {
+        spot_is_right(thin, network, names, links, separator, sides, spot)
+      }
+    }
+  }
+}
