@@ -74,6 +74,10 @@ pub fn find_blocks<Node: Key + Copy + Owned>(
 // Reads a network's links once, as `find_blocks` would, so that `find_weak_spots` needn't read them
 // all for each group.
 pub fn index_links<Node: Key + Copy + Owned>(links: [(Node, Node)]) -> LinkIndex<Node> {
+  claim never panics
+  claim terminates
+  claim every link: (Node, Node) { result.links().has(link) == links.has(link) }
+
   LinkIndex<Node>.new(links)
 }
 
@@ -86,5 +90,24 @@ pub fn find_weak_spots<Node: Key + Copy + Owned>(
   group: [Node],
   limit: Size = 10_000,
 ) -> WeakSpotReport<Node> {
+  spec links = index.links()
+  spec members = Set.of(group).keys()
+  claim never panics
+  claim terminates
+  claim result.has_exact_connectivity(links, members)
+
+  // Each weak spot is a smallest separator, and leaves just its sides and the one that stays.
+  claim every spot in result.weak_spots {
+    spot.separator.size == result.connectivity and spot.is_right(links, members)
+  }
+
+  // The list is marked complete just when it is, and only the limit keeps anything out of it.
+  claim result.is_complete == result.misses_none(links, members)
+  claim result.weak_spots.size <= limit and (result.is_complete or result.weak_spots.size == limit)
+  claim result.lists_each_once() and result.is_worst_first()
+
+  // This holds whatever the limit.
+  claim result.has_exact_key_members(links, members)
+
   report_on(index, group, limit)
 }

@@ -63,6 +63,17 @@ pub spec fn is_measured<Node: Key + Copy>(
   }
 }
 
+// The division splits the members by removing at most `k` nodes. If `k` is their connectivity,
+// those nodes are a smallest separator.
+pub spec fn splits_with<Node: Key + Copy>(
+  links: [(Node, Node)],
+  members: [Node],
+  division: Division<Node>,
+  k: Int,
+) -> Bool {
+  division.removed.size <= k and divides(links, members, division)
+}
+
 // The side is connected in itself, and only the separator joins it to the other members.
 pub spec fn is_whole_side<Node: Key + Copy>(
   links: [(Node, Node)],
@@ -79,6 +90,10 @@ pub spec fn is_whole_side<Node: Key + Copy>(
         not is_listed(links, a, b) or side.has(b) or separator.has(b)
       }
     }
+}
+
+pub spec fn have_same_nodes<Node: Exact>(a: [Node], b: [Node]) -> Bool {
+  is_within(a, b) and is_within(b, a)
 }
 
 pub spec fn share_no_node<Node: Exact>(a: [Node], b: [Node]) -> Bool {

@@ -40,15 +40,25 @@ spec fn numbered<Node: Key + Copy>(named: [Node], names: [Node]) -> List<Int> {
   named.map(name => names.find(name) else -1)
 }
 
-spec fn named_division<Node: Key + Copy>(division: Division<Int>, names: [Node]) -> Division<Node> {
+pub spec fn named_division<Node: Key + Copy>(
+  division: Division<Int>,
+  names: [Node],
+) -> Division<Node> {
   Division {
     removed: division.removed.filter(node => 0 <= node < names.size).map(node => names[node]),
     side: division.side.filter(node => 0 <= node < names.size).map(node => names[node]),
   }
 }
 
+pub spec fn numbered_division<Node: Key + Copy>(
+  division: Division<Node>,
+  names: [Node],
+) -> Division<Int> {
+  Division { removed: numbered(division.removed, names), side: numbered(division.side, names) }
+}
+
 // Both divisions treat each node alike.
-spec fn agree<Node: Key + Copy>(
+pub spec fn agree<Node: Key + Copy>(
   inner: Division<Int>,
   outer: Division<Node>,
   names: [Node],
@@ -88,12 +98,7 @@ pub proof fn connected_alike<Node: Key + Copy>(
     prove every outer: Division<Node> {
       outer.removed.size >= k or not divides(links, named, outer)
     } by {
-      inner = Division {
-        removed: numbered(outer.removed, names),
-        side: numbered(outer.side, names),
-      }
-
-      divides_alike(network, names, links, nodes, named, inner, outer)
+      divides_alike(network, names, links, nodes, named, numbered_division(outer, names), outer)
     }
   }
 
@@ -202,6 +207,39 @@ proof fn splits_is_divides(network: Network, nodes: [Int], division: Division<In
       }
     }
   }
+}
+
+pub proof fn splits_when_named<Node: Key + Copy>(
+  network: Network,
+  names: [Node],
+  links: [(Node, Node)],
+  inner: Division<Int>,
+) {
+  require stands_for(network, names, links), splits(network, inner)
+
+  spec outer = named_division(inner, names)
+  claim divides(links, names, outer) and agree(inner, outer, names)
+  claim outer.removed.size <= inner.removed.size and is_within(outer.removed, names)
+
+  splits_is_divides(network, range_list(0, names.size), inner)
+  divides_alike(network, names, links, range_list(0, names.size), names, inner, outer)
+}
+
+pub proof fn splits_when_numbered<Node: Key + Copy>(
+  network: Network,
+  names: [Node],
+  links: [(Node, Node)],
+  outer: Division<Node>,
+) {
+  require stands_for(network, names, links), divides(links, names, outer)
+
+  spec inner = numbered_division(outer, names)
+  claim splits(network, inner) and agree(inner, outer, names)
+  claim inner.removed.size == outer.removed.size
+  claim every at, node in inner.removed { node == -1 or names.get(node) == outer.removed[at] }
+
+  splits_is_divides(network, range_list(0, names.size), inner)
+  divides_alike(network, names, links, range_list(0, names.size), names, inner, outer)
 }
 
 pub proof fn side_alike<Node: Key + Copy>(

@@ -2,14 +2,22 @@
 
 part proofs/weak_spots
 
+import ./bottlenecks { is_found }
 import ./connectivity { weakness }
-import ./divisions { Division, is_clean, is_separator, is_side, split_alike, splits, withstands }
+import ./divisions {
+  Division, are_separators, is_clean, is_complete, is_in_a_separator, is_separator, is_side,
+  split_alike, splits, withstands,
+}
 import ./groups {
-  are_all_linked, divides, is_whole_side, is_within, share_no_node, stays_connected,
+  are_all_linked, divides, have_same_nodes, splits_with, is_whole_side, is_within, share_no_node,
+  stays_connected,
 }
 import ./link_index { LinkIndex }
 import ./network { Network, is_rising }
-import ./renaming { is_renaming, renamed, side_alike, stands_for }
+import ./renaming {
+  is_renaming, measured_alike, named_division, numbered_division, renamed, side_alike,
+  splits_when_named, splits_when_numbered, stands_for, whole_is_measured, within_alike,
+}
 import ./separators { Separators, smallest_separators }
 import ./splitting { nodes_marked, sides }
 import ./thinning { thinned }
@@ -61,21 +69,87 @@ pub data WeakSpotReport<Node> {
   is_complete: Bool = true,
 }
 
+// No fewer nodes split the members. Unless the report has some that do, or says that it left some
+// out, they're all linked to each other.
+pub spec fn WeakSpotReport.has_exact_connectivity<Node: Key + Copy>(
+  self,
+  links: [(Node, Node)],
+  members: [Node],
+) -> Bool {
+  stays_connected(links, members, @connectivity)
+    and if @weak_spots.is_empty() and @is_complete {
+      @connectivity == max(members.size - 1, 0) and are_all_linked(links, members)
+    } else {
+      any division: Division<Node> { splits_with(links, members, division, @connectivity) }
+    }
+}
+
+pub spec fn WeakSpotReport.misses_none<Node: Key + Copy>(
+  self,
+  links: [(Node, Node)],
+  members: [Node],
+) -> Bool {
+  every division: Division<Node> {
+    if splits_with(links, members, division, @connectivity) {
+      any spot in @weak_spots { have_same_nodes(spot.separator, division.removed) }
+    }
+  }
+}
+
+// The key members are those that some smallest separator has.
+pub spec fn WeakSpotReport.has_exact_key_members<Node: Key + Copy>(
+  self,
+  links: [(Node, Node)],
+  members: [Node],
+) -> Bool {
+  @key_members.all_distinct(node => node)
+    and (every node in @key_members {
+      any division: Division<Node> {
+        splits_with(links, members, division, @connectivity) and division.removed.has(node)
+      }
+    })
+    and every division: Division<Node> {
+      if splits_with(links, members, division, @connectivity) {
+        is_within(division.removed, @key_members)
+      }
+    }
+}
+
+pub spec fn WeakSpotReport.lists_each_once<Node: Key + Copy>(self) -> Bool {
+  every i, a in @weak_spots {
+    every j, b in @weak_spots { i == j or not have_same_nodes(a.separator, b.separator) }
+  }
+}
+
+pub spec fn WeakSpotReport.is_worst_first<Node: Key + Copy>(self) -> Bool {
+  every j, later in @weak_spots {
+    every i in 0..j { @weak_spots[i].cut_off_count >= later.cut_off_count }
+  }
+}
+
 pub fn report_on<Node: Key + Copy + Owned>(
   index: LinkIndex<Node>,
   group: [Node],
   limit: Size,
 ) -> WeakSpotReport<Node> {
+  spec links = index.links()
+  spec distinct = Set.of(group).keys()
+  claim result.has_exact_connectivity(links, distinct)
   claim every spot in result.weak_spots {
-    spot.separator.size == result.connectivity
-      and spot.is_right(index.links(), Set.of(group).keys())
+    spot.separator.size == result.connectivity and spot.is_right(links, distinct)
   }
+
+  claim result.is_complete == result.misses_none(links, distinct)
+  claim result.weak_spots.size <= limit and (result.is_complete or result.weak_spots.size == limit)
+  claim result.lists_each_once() and result.is_worst_first()
+  claim result.has_exact_key_members(links, distinct)
 
   members = Set.of(group)
   names = members.keys()
   network = index.among(members)
   weakest = weakness(network, 0)
   connectivity = weakest.connectivity
+  proof weakness_is_measured(network, names, links, connectivity, weakest.separator)
   if weakest.separator is none { return WeakSpotReport { connectivity } }
   proof two_are_left(network, connectivity, weakest.separator)
 
@@ -84,7 +158,10 @@ pub fn report_on<Node: Key + Copy + Owned>(
   proof splits_alike(thin, network, connectivity)
   separators = smallest_separators(thin, connectivity, limit)
   report = describe(thin, separators, names, connectivity, limit)
-  proof spots_are_right(thin, network, names, index.links(), separators, limit, report)
+  proof spots_are_right(thin, network, names, links, separators, limit, report)
+  proof none_is_missed(thin, network, names, links, separators, limit, report)
+  proof one_is_left_out(thin, network, names, links, separators, limit, report)
+  proof key_members_are_exact(thin, network, names, links, separators, limit, report)
   report
 }
 
@@ -96,14 +173,17 @@ fn describe<Node: Key + Copy + Owned>(
   connectivity: Size,
   limit: Size,
 ) -> WeakSpotReport<Node> {
-  proved require separators.are_real(network, connectivity), names.size == network.size()
+  proved require separators.are_real(network, connectivity)
+  proved require names.size == network.size(), names.all_distinct(name => name)
   claim result.connectivity == connectivity and result.describes(network, separators, names, limit)
+  claim result.lists_each_once() and result.is_worst_first()
 
   found = separators.found.keys()
   listed = found[..min(found.size, limit)].sorted()
 
   // The sort keeps ties in the order of their separators.
   var weak_spots = listed.map(separator => weak_spot(network, separator, names))
+  proof spots_differ(network, names, connectivity, listed, weak_spots)
   weak_spots.sort_by_int(spot => -spot.cut_off_count)
   WeakSpotReport {
     connectivity,

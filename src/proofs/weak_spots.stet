@@ -191,9 +191,16 @@ spec fn WeakSpotReport.describes<Node: Key + Copy>(
 ) -> Bool {
   found = separators.found.keys()
   @weak_spots.size == min(found.size, limit)
+    and @is_complete == (found.size <= limit)
     and (every spot in @weak_spots {
       any at in 0..@weak_spots.size { spot.is_at(found[at], network, names) }
     })
+    and (every at in 0..@weak_spots.size {
+      any spot in @weak_spots { is_renaming(found[at], names, spot.separator) }
+    })
+    and @key_members.all_distinct(node => node)
+    and is_within(@key_members, names)
+    and every node, name in names { separators.is_key.get(node) == @key_members.has(name) }
 }
 
 proof fn spots_are_right<Node: Key + Copy>(
@@ -222,5 +229,201 @@ proof fn spots_are_right<Node: Key + Copy>(
         spot_is_right(thin, network, names, links, separator, sides, spot)
       }
     }
+  }
+}
+
+proof fn weakness_is_measured<Node: Key + Copy>(
+  network: Network,
+  names: [Node],
+  links: [(Node, Node)],
+  k: Int,
+  separator: List<Int>?,
+) {
+  require stands_for(network, names, links), withstands(network, k)
+  require match separator {
+    some(nodes) => nodes.size == k and is_separator(network, nodes)
+    none => k == max(network.size() - 1, 0) and is_complete(network)
+  }
+
+  claim stays_connected(links, names, k)
+  claim (separator is none) == are_all_linked(links, names)
+  claim (separator is none)
+    != any division: Division<Node> { splits_with(links, names, division, k) }
+
+  named = separator.map(nodes => nodes.map(node => names[node]))
+  whole_is_measured(network, k, separator)
+  measured_alike(network, names, links, range_list(0, names.size), names, k, separator, named)
+}
+
+// Lists in rising order only have the same nodes if they're the same list.
+proof fn names_differ<Node: Key + Copy>(
+  names: [Node],
+  a: [Int],
+  named_a: [Node],
+  b: [Int],
+  named_b: [Node],
+) {
+  require names.all_distinct(name => name), is_rising(a), is_rising(b)
+  require is_renaming(a, names, named_a), is_renaming(b, names, named_b)
+  claim a == b or not have_same_nodes(named_a, named_b)
+
+  within_alike(names, a, named_a, b, named_b)
+  within_alike(names, b, named_b, a, named_a)
+  if have_same_nodes(a, b) { same_members_sorted(a, b, (x, y) => x < y) }
+}
+
+proof fn spots_differ<Node: Key + Copy>(
+  network: Network,
+  names: [Node],
+  k: Int,
+  listed: [List<Int>],
+  spots: [WeakSpot<Node>],
+) {
+  require names.all_distinct(name => name), listed.all_distinct(nodes => nodes)
+  require are_separators(network, listed, k), spots.size == listed.size
+  require every at, spot in spots { is_renaming(listed[at], names, spot.separator) }
+  claim every i, a in spots {
+    every j, b in spots { i == j or not have_same_nodes(a.separator, b.separator) }
+  } by {
+    names_differ(names, listed[i], a.separator, listed[j], b.separator)
+  }
+}
+
+// All that's known once a group's separators have been found and described.
+spec fn is_reported<Node: Key + Copy>(
+  thin: Network,
+  network: Network,
+  names: [Node],
+  links: [(Node, Node)],
+  separators: Separators,
+  limit: Int,
+  report: WeakSpotReport<Node>,
+) -> Bool {
+  k = report.connectivity
+  stands_for(network, names, links)
+    and split_alike(thin, network, k)
+    and separators.are_real(thin, k)
+    and report.describes(thin, separators, names, limit)
+    and every division: Division<Int> {
+      if division.removed.size <= k and splits(network, division) {
+        separators.cover(division, limit)
+      }
+    }
+}
+
+proof fn none_is_missed<Node: Key + Copy>(
+  thin: Network,
+  network: Network,
+  names: [Node],
+  links: [(Node, Node)],
+  separators: Separators,
+  limit: Int,
+  report: WeakSpotReport<Node>,
+) {
+  require is_reported(thin, network, names, links, separators, limit, report)
+  claim if report.is_complete { report.misses_none(links, names) }
+
+  prove every outer: Division<Node> {
+    if report.is_complete and splits_with(links, names, outer, report.connectivity) {
+      any spot in report.weak_spots { have_same_nodes(spot.separator, outer.removed) }
+    }
+  } by {
+    splits_when_numbered(network, names, links, outer)
+    inner = numbered_division(outer, names)
+    prove separators.cover(inner, limit)
+    prove every separator in separators.found.keys() {
+      every spot in report.weak_spots {
+        if is_within(separator, inner.removed) and is_renaming(separator, names, spot.separator) {
+          have_same_nodes(spot.separator, outer.removed)
+        }
+      }
+    } by {
+      if is_within(separator, inner.removed) and is_renaming(separator, names, spot.separator) {
+        pigeonhole(spot.separator, node => node, outer.removed)
+      }
+    }
+  }
+}
+
+// The separator that was found beyond the limit isn't listed.
+proof fn one_is_left_out<Node: Key + Copy>(
+  thin: Network,
+  network: Network,
+  names: [Node],
+  links: [(Node, Node)],
+  separators: Separators,
+  limit: Int,
+  report: WeakSpotReport<Node>,
+) {
+  require is_reported(thin, network, names, links, separators, limit, report)
+  claim report.is_complete or not report.misses_none(links, names)
+
+  if not report.is_complete {
+    found = separators.found.keys()
+    extra = found[limit]
+    named = extra.map(node => names[node])
+    prove is_rising(extra) and is_renaming(extra, names, named)
+    prove every spot in report.weak_spots { not have_same_nodes(spot.separator, named) } by {
+      prove every at in 0..limit {
+        if is_renaming(found[at], names, spot.separator) {
+          not have_same_nodes(spot.separator, named)
+        }
+      } by {
+        names_differ(names, found[at], spot.separator, extra, named)
+      }
+    }
+
+    splits_alike(thin, network, report.connectivity)
+    prove every inner: Division<Int> {
+      if inner.removed == extra and splits(thin, inner) { not report.misses_none(links, names) }
+    } by {
+      splits_when_named(network, names, links, inner)
+      outer = named_division(inner, names)
+      prove have_same_nodes(outer.removed, named)
+      prove splits_with(links, names, outer, report.connectivity)
+      prove every spot in report.weak_spots { not have_same_nodes(spot.separator, outer.removed) }
+    }
+  }
+}
+
+proof fn key_members_are_exact<Node: Key + Copy>(
+  thin: Network,
+  network: Network,
+  names: [Node],
+  links: [(Node, Node)],
+  separators: Separators,
+  limit: Int,
+  report: WeakSpotReport<Node>,
+) {
+  require is_reported(thin, network, names, links, separators, limit, report)
+  claim report.has_exact_key_members(links, names)
+
+  k = report.connectivity
+  splits_alike(thin, network, k)
+  prove every inner: Division<Int> {
+    if inner.removed.size <= k and splits(thin, inner) {
+      splits_with(links, names, named_division(inner, names), k) and every node, name in names {
+        inner.removed.has(node) == named_division(inner, names).removed.has(name)
+      }
+    }
+  } by {
+    splits_when_named(network, names, links, inner)
+  }
+
+  prove every node, name in names {
+    if is_in_a_separator(thin, node, k) {
+      any outer: Division<Node> {
+        splits_with(links, names, outer, k) and outer.removed.has(name)
+      }
+    }
+  }
+
+  prove every outer: Division<Node> {
+    if splits_with(links, names, outer, k) { is_within(outer.removed, report.key_members) }
+  } by {
+    splits_when_numbered(network, names, links, outer)
+    inner = numbered_division(outer, names)
+    prove separators.cover(inner, limit)
+    prove every at, node in inner.removed { report.key_members.has(outer.removed[at]) }
   }
 }
