@@ -125,7 +125,9 @@ pub spec fn is_side(network: Network, separator: [Int], side: [Int]) -> Bool {
   side.size > 0
     and side.all_distinct(node => node)
     and (every node in side { 0 <= node < network.size() and not separator.has(node) })
-    and is_clean(network, Division { removed: separator, side })
+    and (every node in side {
+      every next in network.neighbors[node] { side.has(next) or separator.has(next) }
+    })
     and every division: Division<Int> {
       if division.removed == separator and is_clean(network, division) {
         every node in side { division.side.has(node) == division.side.has(side[0]) }

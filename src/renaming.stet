@@ -263,21 +263,27 @@ pub proof fn side_alike<Node: Key + Copy>(
 
 // Whatever split the side by itself would, with the separator, split it in the network.
 proof fn side_is_connected(network: Network, separator: [Int], side: [Int]) {
-  require is_side(network, separator, side)
+  require is_side(network, separator, side), network.has_nodes(separator)
   claim stays_connected(network.links(), side, 1)
 
   prove every inner: Division<Int> {
-    inner.removed.size >= 1 or not divides(network.links(), side, inner)
+    if inner.removed.size == 0 { not divides(network.links(), side, inner) }
   } by {
-    if inner.removed.size == 0 and divides(network.links(), side, inner) {
+    if divides(network.links(), side, inner) {
       half = side.filter(node => inner.side.has(node))
-      prove every a, row in network.neighbors {
-        every b in row {
-          is_listed(network.links(), a, b) and (not half.has(a) or half.has(b) or separator.has(b))
+      prove every node in side { half.has(node) == inner.side.has(node) }
+      prove every a in side {
+        every b in network.neighbors[a] {
+          separator.has(b) or (is_listed(network.links(), a, b) and not inner.parts(a, b))
         }
       }
 
+      prove every a in half {
+        every b in network.neighbors[a] { half.has(b) or separator.has(b) }
+      }
+
       prove is_clean(network, Division { removed: separator, side: half })
+      prove every node in side { half.has(node) == half.has(side[0]) }
     }
   }
 }

@@ -209,31 +209,36 @@ fn weak_spot<Node: Key + Copy>(
   for at in 1..all_sides.size {
     invariant cut_off.size == at - 1 and count == cut_off.sum(side => side.size)
     invariant count == all_sides[1..at].sum(side => side.size)
-    invariant every i, side in cut_off { is_renaming(all_sides[i + 1].sorted(), names, side) }
+    invariant every i, side in cut_off { is_renaming(all_sides[i + 1], names, side) }
 
     proof sides_are_few(all_sides[1..at + 1], names.size)
-    cut_off.push(renamed(all_sides[at].sorted(), names))
+    cut_off.push(renamed(all_sides[at], names))
     count += all_sides[at].size
   }
 
   spot = WeakSpot { separator: renamed(separator, names), cut_off, cut_off_count: count }
-  prove spot.is_named(separator, all_sides, names)
+  prove spot.is_made_from(Sides { all: all_sides }, separator, network, names)
   spot
 }
 
-// Returns all the sides, larger ones first, and on a tie the one with the earliest node.
+// Returns all the sides, larger ones first, and on a tie the one with the earliest node. Each is in
+// rising order but the first, which isn't listed and is often most of the network.
 fn sides_by_size(network: Network, separator: [Int]) -> List<List<Int>> {
   proved require is_separator(network, separator), is_rising(separator)
   claim are_all_sides(result, network, separator)
 
   // They're found in the order of their earliest nodes, and the sort keeps that for ties.
   var found = sides(network, separator).map(cut => cut.side)
-  prove every j, later in found {
-    every i in 0..j { share_no_node(found[i], later) }
+  prove fit_in(found, network.size())
+  found.sort_by_int(side => -side.size)
+  prove fit_in(found, network.size())
+  for at in 1..found.size {
+    invariant are_all_sides(found, network, separator)
+
+    spec before = found
+    found[at].sort()
+    proof reordering_keeps_sides(before, found, at, network, separator)
   }
 
-  spec unsorted = found
-  found.sort_by_int(side => -side.size)
-  proof sorted_sides_are_all(unsorted, found, network, separator)
   found
 }

@@ -2,6 +2,7 @@
 # Adds the package to a new program, as a user would, and checks that the program can be released.
 # The package's own proofs don't show that. Between them, the program's claims rest on each claim of
 # find_blocks, so it has to prove the package's insides again, by an importer's stricter rules.
+# slow/importer.sh does that for find_weak_spots.
 set -eu
 
 package=$PWD
@@ -57,9 +58,13 @@ fn main() {
   bo = Person { name: "Bo", age: 40 }
   levels = [level(1, 2), level(ann.name, bo.name), level(ann, bo), level(Color.red, :green)]
   Console.print("{levels.list()} {count_blocks([])}")
+
+  report = cohesion.find_weak_spots(cohesion.index_links([(ann, bo)]), [ann, bo])
+  Console.print("{report.connectivity}")
 }
 END
 
 stet prove
 stet release
-test "$(out/main)" = "[1, 1, 1, 1] 1"
+test "$(out/main)" = "[1, 1, 1, 1] 1
+1"

@@ -44,30 +44,26 @@ spec fn are_all_sides(sides: [List<Int>], network: Network, separator: [Int]) ->
     }
 }
 
-proof fn sorted_sides_are_all(
-  unsorted: [List<Int>],
-  sides: [List<Int>],
+proof fn reordering_keeps_sides(
+  before: [List<Int>],
+  after: [List<Int>],
+  at: Int,
   network: Network,
   separator: [Int],
 ) {
-  require is_separator(network, separator), is_permutation(sides, unsorted)
-  require every side in unsorted { is_side(network, separator, side) }
-  require every j, later in unsorted {
-    every i in 0..j { share_no_node(unsorted[i], later) }
+  require are_all_sides(before, network, separator),
+    0 <= at < before.size,
+    after.size == before.size
+  require is_permutation(after[at], before[at]),
+    every i, side in after { i == at or side == before[i] }
+  claim are_all_sides(after, network, separator)
+
+  prove every i, side in after {
+    have_same_nodes(side, before[i]) and side.size == before[i].size
   }
 
-  require every node in 0..network.size() {
-    separator.has(node) or any side in unsorted { side.has(node) }
-  }
-
-  require every j, later in sides {
-    every i in 0..j { sides[i].size >= later.size }
-  }
-
-  claim are_all_sides(sides, network, separator)
-
-  prove fit_in(unsorted, network.size())
-  prove fit_in(sides, network.size())
+  prove before[at].has(after[at][0])
+  prove is_side(network, separator, after[at])
 }
 
 spec fn WeakSpot.is_named<Node: Key + Copy>(
@@ -79,7 +75,20 @@ spec fn WeakSpot.is_named<Node: Key + Copy>(
   is_renaming(separator, names, @separator)
     and @cut_off.size == sides.size - 1
     and @cut_off_count == @cut_off.sum(side => side.size)
-    and every at, side in @cut_off { is_renaming(sides[at + 1].sorted(), names, side) }
+    and every at, side in @cut_off { is_renaming(sides[at + 1], names, side) }
+}
+
+// In an importer's proof, an `any` over plain lists would only cover those that code can hold.
+spec data Sides { all: List<List<Int>> }
+
+spec fn WeakSpot.is_made_from<Node: Key + Copy>(
+  self,
+  sides: Sides,
+  separator: [Int],
+  network: Network,
+  names: [Node],
+) -> Bool {
+  are_all_sides(sides.all, network, separator) and @is_named(separator, sides.all, names)
 }
 
 spec fn WeakSpot.is_at<Node: Key + Copy>(
@@ -88,25 +97,19 @@ spec fn WeakSpot.is_at<Node: Key + Copy>(
   network: Network,
   names: [Node],
 ) -> Bool {
-  is_renaming(separator, names, @separator) and any sides: List<List<Int>> {
-    are_all_sides(sides, network, separator) and @is_named(separator, sides, names)
-  }
+  is_renaming(separator, names, @separator)
+    and any sides: Sides { @is_made_from(sides, separator, network, names) }
 }
 
-// A side of the thin network is one of the whole network, in any order.
-proof fn thin_side_is_whole(
-  thin: Network,
-  network: Network,
-  separator: [Int],
-  side: [Int],
-  ordered: [Int],
-) {
+proof fn thin_side_is_whole(thin: Network, network: Network, separator: [Int], side: [Int]) {
   require split_alike(thin, network, separator.size), is_side(thin, separator, side)
-  require is_permutation(ordered, side)
-  claim is_side(network, separator, ordered)
+  require thin.has_nodes(separator), is_rising(separator)
+  claim is_side(network, separator, side) and side.size <= network.size()
 
-  prove is_clean(thin, Division { removed: separator, side: ordered })
-  prove side.has(ordered[0])
+  pigeonhole_in_range(side, node => node, 0, network.size())
+  pigeonhole_in_range(separator, node => node, 0, network.size())
+  prove is_clean(thin, Division { removed: separator, side })
+  prove is_clean(network, Division { removed: separator, side })
 }
 
 proof fn spot_is_right<Node: Key + Copy>(
@@ -124,12 +127,12 @@ proof fn spot_is_right<Node: Key + Copy>(
   claim spot.is_right(links, names)
 
   prove every at, side in spot.cut_off { is_whole_side(links, names, spot.separator, side) } by {
-    thin_side_is_whole(thin, network, separator, sides[at + 1], sides[at + 1].sorted())
-    side_alike(network, names, links, separator, spot.separator, sides[at + 1].sorted(), side)
+    thin_side_is_whole(thin, network, separator, sides[at + 1])
+    side_alike(network, names, links, separator, spot.separator, sides[at + 1], side)
   }
 
   staying = sides[0].map(node => names[node])
-  thin_side_is_whole(thin, network, separator, sides[0], sides[0])
+  thin_side_is_whole(thin, network, separator, sides[0])
   side_alike(network, names, links, separator, spot.separator, sides[0], staying)
   prove every node, name in names { spot.separator.has(name) == separator.has(node) }
   prove every node, name in names { staying.has(name) == sides[0].has(node) }
@@ -219,14 +222,12 @@ proof fn spots_are_right<Node: Key + Copy>(
     spot.separator.size == report.connectivity and spot.is_right(links, names)
   } by {
     prove every separator in separators.found.keys() {
-      every sides: List<List<Int>> {
-        if are_all_sides(sides, thin, separator) and spot.is_named(separator, sides, names) {
-          spot.is_right(links, names)
-        }
+      every sides: Sides {
+        if spot.is_made_from(sides, separator, thin, names) { spot.is_right(links, names) }
       }
     } by {
-      if are_all_sides(sides, thin, separator) and spot.is_named(separator, sides, names) {
-        spot_is_right(thin, network, names, links, separator, sides, spot)
+      if spot.is_made_from(sides, separator, thin, names) {
+        spot_is_right(thin, network, names, links, separator, sides.all, spot)
       }
     }
   }
@@ -250,9 +251,14 @@ proof fn weakness_is_measured<Node: Key + Copy>(
   claim (separator is none)
     != any division: Division<Node> { splits_with(links, names, division, k) }
 
-  named = separator.map(nodes => nodes.map(node => names[node]))
   whole_is_measured(network, k, separator)
-  measured_alike(network, names, links, range_list(0, names.size), names, k, separator, named)
+  everyone = range_list(0, names.size)
+  if separator is some(nodes) {
+    named = nodes.map(node => names[node])
+    measured_alike(network, names, links, everyone, names, k, separator, named)
+  } else {
+    measured_alike(network, names, links, everyone, names, k, none, none)
+  }
 }
 
 // Lists in rising order only have the same nodes if they're the same list.
