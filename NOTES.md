@@ -12,7 +12,8 @@
 8. A program that adds the package can be proved and released, even if its own claims rest on the
    package's. So a spec function can't pass a proof's lists to one that's generic in code's types:
    make that one `Exact`. A function with a `proved require` is `internal`, so that other importers
-   needn't prove it. And `must not panic` has to stay in proved.stet.
+   needn't prove it. And `must not panic` has to stay in proved.stet. After changing a proof about
+   weak spots, run slow/importer.sh.
 9. A weak spot has exactly as many members as its group's connectivity. Removing them leaves exactly
    the sides that it lists and the one that stays, with no link between any two sides.
 10. A list of weak spots that's marked complete misses no smallest separator, so for a block it
@@ -29,15 +30,7 @@
 - If a block has several smallest separators, the same input always gets the same one, but links in
   another order may get another. The groups themselves don't depend on that order.
 - About 100,000 nodes is enough for finding the blocks of a clustered network.
-- A group is any list of nodes. Only links between its members count, a repeated member counts once,
-  and a node that no link mentions is a member without links. Its order is that of first mention.
-- Without a weak spot, the largest side stays, and the others are cut off, larger ones first. A tie
-  goes to the side with the earliest member.
-- The weak spot that cuts off the most members comes first. Ties go by the separators, in order.
-- A group that's all linked, or has at most one member, has no weak spots. One that's in pieces has
-  one, with an empty separator. Neither has key members.
-- At most `limit` weak spots are listed, which is 10,000 by default and may be 0. If there are more,
-  exactly that many are, and the list is marked incomplete. The same input gets the same ones.
-- A complete answer doesn't depend on the order or direction of the links.
-- Asking about a small group doesn't take a pass over the whole network. A group of a few thousand
-  members with a low connectivity takes seconds.
+- Asking for a small group's weak spots doesn't take a pass over the whole network, even if it has a
+  hub. A group of a few thousand members with a low connectivity takes seconds, however dense it is.
+- With a limit of 0, a group that's in pieces gets an incomplete list, since it has one weak spot. A
+  group that has none gets a complete one.

@@ -1,5 +1,5 @@
 # cohesion
-A Stet package that finds the nested, overlapping groups in a network that stay connected despite the loss of ever more members, with a smallest separator for each. These are Moody and White's cohesive blocks, also known as k-components.
+A Stet package that finds the nested, overlapping groups in a network that stay connected despite the loss of ever more members, with a smallest separator for each. These are Moody and White's cohesive blocks, also known as k-components. It also shows every weak spot of a group, worst first.
 
 A group can have many links and still hang on two key members. Here, two teams of four share Cy and Di, and a trio hangs on Gil's link to Flo:
 
@@ -76,6 +76,74 @@ To add it to your program, run `stet add PATH_TO_THIS_FOLDER local/cohesion`. It
 | `parent`, `children` | Positions in `blocks` |
 | `depth` | How many blocks it's nested in |
 
+## A group's weak spots
+A block names just one smallest separator. `find_weak_spots` gives all of them, and says who would be lost with each:
+
+```stet
+import local/cohesion { WeakSpotReport }
+
+fn print_report(report: WeakSpotReport<Text>) {
+  Console.print("  Key members: {report.key_members.join(" ")}")
+  for spot in report.weak_spots {
+    sides = spot.cut_off.map(side => side.join(" ")).join(" | ")
+    Console.print("  Losing [{spot.separator.join(" ")}] cuts off {spot.cut_off_count}: {sides}")
+  }
+
+  if not report.is_complete { Console.print("  There are more, and they may be worse.") }
+}
+
+fn main() {
+  links: List<(Text, Text)> = [
+    ("Ann", "Bo"),
+    ("Bo", "Cy"),
+    ("Cy", "Di"),
+    ("Di", "Ann"),
+    ("Di", "Ed"),
+    ("Di", "Flo"),
+    ("Flo", "Gil"),
+  ]
+
+  // Index the links once, and then ask about any number of groups.
+  index = cohesion.index_links(links)
+  for block in cohesion.find_blocks(links).blocks {
+    report = cohesion.find_weak_spots(index, block.members)
+    Console.print("{block.members.join(" ")} (connectivity {report.connectivity})")
+    print_report(report)
+  }
+}
+```
+```text
+Ann Bo Cy Di Ed Flo Gil (connectivity 1)
+  Key members: Di Flo
+  Losing [Di] cuts off 3: Flo Gil | Ed
+  Losing [Flo] cuts off 1: Gil
+Ann Bo Cy Di (connectivity 2)
+  Key members: Ann Bo Cy Di
+  Losing [Ann Cy] cuts off 1: Di
+  Losing [Bo Di] cuts off 1: Cy
+```
+
+A group is a block's members, or any other list of nodes, such as a department. Only links between its members count, and they're read as they are for blocks. A repeated member counts once, and a node that no link mentions is a member without links. Every list of members in the answer is in the order that the group first mentions them, which also settles ties.
+
+A weak spot is a smallest separator. Without it, the other members fall into two or more sides, each connected in itself. The largest side stays, or on a tie the one with the earliest member, and the others are cut off.
+
+| In the result | What it is |
+|-|-|
+| `connectivity` | As for a block |
+| `weak_spots` | Each one once, starting with the one that cuts off the most members. Ties go by their separators, member by member |
+| `key_members` | Everyone who is in at least one weak spot |
+| `is_complete` | Whether `weak_spots` has them all |
+
+| In a weak spot | What it is |
+|-|-|
+| `separator` | Its members |
+| `cut_off` | The sides that it cuts off: larger ones first, and on a tie the one with the earliest member |
+| `cut_off_count` | How many members those hold in all |
+
+A group whose members are all linked to each other, or that has one member or none, has no weak spots. One that's in pieces already has one, with an empty separator. Neither has key members.
+
+A small group can have a billion weak spots, so at most 10,000 are listed. To change that, write `find_weak_spots(index, group, limit: 100)`. The limit may be 0. If there are more, exactly that many are listed, and `is_complete` is false. **The worst may then be missing,** since the ones that are listed are just the first that were found. The same input always gets the same ones. The connectivity and the key members are exact whatever the limit.
+
 ## What's proved
 These hold for any links:
 - A call always ends, and never panics, unless it runs out of memory.
@@ -88,22 +156,32 @@ These hold for any links:
 - All the blocks of one depth come before those of the next, and in the order of their parents.
 - A node's level and depth are the highest among the blocks that have it.
 
-The claims are on `find_blocks` in cohesion.stet, and src/groups.stet defines their terms. They cover the search for paths and cuts too, so nothing rests on a check at run time.
+These hold for any group and any limit:
+- The connectivity is exact, by the same rule as a block's.
+- Each weak spot has exactly that many members. Removing them leaves exactly the sides that it lists and one more, which is no smaller than any of those. Each side is connected in itself, and no link joins two of them. `cut_off_count` is right, and larger sides come first.
+- No weak spot is listed twice, and none comes after one that cuts off fewer members.
+- The list is marked complete exactly when it misses no smallest separator. It's never longer than the limit, and is only incomplete if it has reached it.
+- A member is a key member exactly when some smallest separator has it, and is listed once.
+- A block that's asked about as a group gets its own connectivity, and a complete list has its own separator. This one is in proved.stet, for nodes that are Ints.
+
+The claims are in cohesion.stet, and src/groups.stet and src/weak_spots.stet define their terms. They cover the search for paths and cuts too, so nothing rests on a check at run time.
 
 The proofs are run for nodes that are Ints or Texts, and take Stet's standard library as correct. They don't say how long a call takes.
 
-`stet add` still reports unproved guards and loops that may not terminate, since it counts them without reading the claims. The first rule above covers them all, and `stet prove deps` proves it and the others again in your own project. Your own claims can build on them, which takes about a minute to prove the first time. Write `claim never panics` and `claim terminates` on a function that calls the package, since a release with `must not panic` or `must terminate` over that call is refused.
+`stet add` still reports unproved guards and loops that may not terminate, since it counts them without reading the claims. The first rule above covers them all, and `stet prove deps` proves it and the others again in your own project. Your own claims can build on them, which takes a minute or two to prove the first time. Write `claim never panics` and `claim terminates` on a function that calls the package, since a release with `must not panic` or `must terminate` over that call is refused.
 
 ## What's only tested
 - The order of a block's members, its separator and its children, and of `levels` and `depths`. Also that `children` has no repeats.
-- That the order of the links doesn't change the groups.
-- That the example above prints what's shown, and the right tree for other links.
-- That a program which adds the package can be proved and released, with nodes of several types and claims of its own.
-- That groups which can only be cut off one after another don't each take a pass over the network.
+- The order of the members in a weak spot and of the key members, and how ties are settled: which side stays, and which of two sides or weak spots comes first.
+- That the order of the links doesn't change the groups, or a group's weak spots.
+- That the examples above print what's shown, and that the first prints the right tree for other links.
+- That a program which adds the package can be proved and released, with nodes of several types and claims of its own. Claims about weak spots are tried by slow/importer.sh, which is run by hand.
+- That groups which can only be cut off one after another don't each take a pass over the network, and that asking about a small group doesn't either.
 
-The tests also compare the blocks with a model that tries every set of nodes, on all networks of up to 5 nodes and on random ones of up to 12. Larger ones get lighter checks.
+The tests also compare the blocks and the smallest separators with a model that tries every set of nodes, on all networks of up to 5 nodes and on random ones of up to 12. Larger ones get lighter checks.
 
 ## Speed
+### Blocks
 These times are from test/large.stet with the argument 200000, on one core. That whole run needs 120 MB.
 
 | Network | Nodes | Links | Blocks | Time |
@@ -119,3 +197,25 @@ These times are from test/large.stet with the argument 200000, on one core. That
 **Clustered networks are the slowest for their size, and 100,000 nodes is about their practical limit.** In the last row, random points in a unit square are linked if they're within 0.0065 of each other. At that many links for each node, the time grows faster than the size: 3 s for 15,000 points, 45 s for 100,000, and nearly three minutes for 200,000. Large groups that are held by many links cost more still. A row of cliques of 30, each linked to the next ten, takes a minute and a half for 60,000 nodes.
 
 A block with connectivity k takes up to k²/2 searches for k paths, besides at most one for each member. So a connectivity in the hundreds is costly too, even in a small network.
+
+### Weak spots
+These times are from test/weak_spots.stet, with no argument and with 30000, on one core. They include indexing the links, and use the default limit unless they give another.
+
+| Group | Members | Connectivity | Weak spots listed | Time | With ten times the members |
+|-|-:|-:|-:|-:|-:|
+| A grid | 2,916 | 2 | 4 | 0.01 s | 0.1 s |
+| Two teams of 30, linked in pairs, with a limit of 100 | 60 | 30 | 100 | 0.01 s | |
+| A row of teams of five | 3,002 | 2 | 999 | 0.05 s | |
+| A path | 3,000 | 1 | 2,998 | 0.1 s | 5 s |
+| A team of 2,000, with a chain of 200 that leaves it and comes back | 2,200 | 2 | 10,000 | 0.3 s | |
+| A ring | 3,000 | 2 | 10,000 | 0.5 s | 18 s |
+| A ring where each is linked to the next five | 3,000 | 10 | 10,000 | 1.5 s | 85 s |
+
+| Every block in turn, once they've been found | Nodes | Blocks | Time | With ten times the nodes |
+|-|-:|-:|-:|-:|
+| Separate rings of four | 80,000 | 20,001 | 0.1 s | |
+| Overlapping teams | 4,026 | 654 | 0.1 s | 17 s |
+| Random, sparse | 3,000 | 7 | 0.2 s | 11 s |
+| Points in a square, linked to those nearby | 3,000 | 178 | 0.4 s | 16 s |
+
+**About 30,000 members is the practical limit for a group that has thousands of weak spots.** Each one that's listed takes a pass over the group, and each key member can take several, so the time grows with the square of the size. The sides take memory too: the run with 30000 needs 900 MB. A lower limit saves the passes for the weak spots and their memory, but not those for the key members. A high connectivity is costly here as well. The size of the network around a group only matters to `index_links`.
