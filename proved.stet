@@ -77,11 +77,4 @@ proof fn agrees_with_block(
   prove every division: Division<Int> {
     divides(indexed, members, division) == divides(links, block.members, division)
   }
-
-  prove are_all_linked(indexed, members) == are_all_linked(links, block.members)
-  prove every division: Division<Int> {
-    not (are_all_linked(indexed, members) and divides(indexed, members, division))
-  }
-
-  prove report.connectivity == block.connectivity
 }

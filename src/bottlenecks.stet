@@ -56,8 +56,6 @@ fn Side.truncate(edit self, size: Size) {
   claim @is_inside.size == old @is_inside.size and @nodes == (old @nodes)[..size]
 
   for at in size..@nodes.size {
-    invariant @nodes == old @nodes and @is_inside.size == old @is_inside.size
-    invariant every i, node in @nodes { @is_inside[node] == (i < size or i >= at) }
     invariant every node, flag in @is_inside { not flag or @nodes.has(node) }
 
     @is_inside[@nodes[at]] = false
@@ -107,14 +105,7 @@ fn Side.grow(edit self, fan: Fan, start: Int) -> Bool {
   @add(start)
   while at < @nodes.size {
     decreases fan.network.size() - at
-    invariant @is_inside.size == fan.network.size() and 0 <= at <= @nodes.size
-    invariant (old @nodes).is_prefix_of(@nodes) and @nodes.has(start)
     invariant every i in 0..at { fan.is_expanded(@nodes[i], @nodes) }
-    invariant every goal: Division<Int> {
-      if fan.is_behind(old @nodes, goal) and goal.joins(fan.source, start) {
-        fan.is_behind(@nodes, goal)
-      }
-    }
 
     proof pigeonhole_in_range(@nodes, node => node, 0, fan.network.size())
     node = @nodes[at]
@@ -138,16 +129,7 @@ fn Side.add_feeders(edit self, fan: Fan, node: Int) {
 
   proof feeders_are_behind(fan, node)
   @add(fan.flow.feeder[node])
-  for at, next in fan.network.neighbors[node] {
-    invariant @is_inside.size == fan.network.size() and (old @nodes).is_prefix_of(@nodes)
-    invariant @nodes.has(fan.flow.feeder[node])
-    invariant every i in 0..at { @nodes.has(fan.flow.feeder[fan.network.neighbors[node][i]]) }
-    invariant every goal: Division<Int> {
-      if fan.is_behind(old @nodes, goal) { fan.is_behind(@nodes, goal) }
-    }
-
-    @add(fan.flow.feeder[next])
-  }
+  for next in fan.network.neighbors[node] { @add(fan.flow.feeder[next]) }
 }
 
 // Returns the nodes around the side, given those that were around its first `known` nodes.
@@ -159,16 +141,13 @@ fn Side.border(self, network: Network, earlier: [Int], known: Size) -> List<Int>
 
   var around = earlier.filter(node => not @is_inside[node])
   spec kept = around
-  prove kept == earlier.filter(node => not @nodes.has(node))
   for at in known..@nodes.size {
     invariant kept.is_prefix_of(around) and are_around(around, @nodes, network)
     invariant every i in 0..at {
       every next in network.neighbors[@nodes[i]] { @nodes.has(next) or around.has(next) }
     }
 
-    spec before = around
     for done, next in network.neighbors[@nodes[at]] {
-      invariant before.is_prefix_of(around) and are_around(around, @nodes, network)
       invariant every i in 0..done {
         @nodes.has(network.neighbors[@nodes[at]][i]) or around.has(network.neighbors[@nodes[at]][i])
       }

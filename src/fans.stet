@@ -140,7 +140,6 @@ internal fn FanSearch.widen(
   while @flow.ends.size < wanted {
     // Each round adds a path, or else finds the bottleneck.
     decreases wanted - @flow.ends.size
-    invariant @flow.is_fan(network, source, is_target, source)
 
     if not @measure_distances(network, source, is_target, wanted - @flow.ends.size) {
       cut = @cut_around_reached(network)
@@ -175,9 +174,7 @@ fn FanSearch.add_direct_paths(
 
     if @flow.ends.size == wanted { break }
     if is_target[neighbor] {
-      spec before = @flow
       @flow.reroute(neighbor, source)
-      proof rerouting_moves_tip(before, @flow, network, source, is_target, source, neighbor)
       @flow.end_at(neighbor)
     }
   }
@@ -376,9 +373,8 @@ fn FanSearch.cut_around_reached(edit self, network: Network) -> Cut {
       every next in network.neighbors[side[i]] { @distance[next] != unreached }
     }
 
-    for done, neighbor in network.neighbors[node] {
+    for neighbor in network.neighbors[node] {
       invariant is_border(separator, side, old @distance, @distance, network)
-      invariant every i in 0..done { @distance[network.neighbors[node][i]] != unreached }
 
       if @distance[neighbor] != unreached { continue }
       @distance[neighbor] = spent

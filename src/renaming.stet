@@ -283,7 +283,6 @@ proof fn side_is_connected(network: Network, separator: [Int], side: [Int]) {
       }
 
       prove is_clean(network, Division { removed: separator, side: half })
-      prove every node in side { half.has(node) == half.has(side[0]) }
     }
   }
 }

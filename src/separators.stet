@@ -49,8 +49,9 @@ internal fn smallest_separators(network: Network, k: Size, limit: Size) -> Separ
   var seeded = Anchors.new(network)
   seeds = copy seeded.order[..k + 1]
   for at, seed in seeds {
-    invariant seeded.is_anchor.size == network.size() and separators.are_real(network, k)
     invariant every node, flag in seeded.is_anchor { flag == seeds[..at].has(node) }
+
+    // A separator that lacks one of the seeds so far has been dealt with.
     invariant only_miss_those_with(seeds[..at], separators, network, k, limit)
 
     seeded.add(network, seed, k + 1)
@@ -61,7 +62,6 @@ internal fn smallest_separators(network: Network, k: Size, limit: Size) -> Separ
     spec is_anchor = anchors.is_anchor
     separators.sweep(network, anchors, k, limit)
     proof seed_is_done(seeds[..at], seed, is_anchor, before, separators, network, k, limit)
-    prove seeds[..at + 1] == seeds[..at] + [seed]
   }
 
   proof none_has_every_seed(seeds, separators, network, k, limit)
@@ -83,16 +83,10 @@ fn Separators.sweep(edit self, network: Network, take first: Anchors, k: Size, l
   var search = FanSearch.new(network), side = Side.new(network), anchors = first
   while anchors.next() is some(source) {
     decreases anchors.count_left()
-    invariant search.is_ready(network) and side.is_inside.size == network.size()
-    invariant anchors.is_anchor.size == network.size() and has_at_least(anchors.is_anchor, k + 1)
-    invariant @are_real(network, k) and @has_grown_from(old self, limit)
     invariant @is_sweeping(network, old first.is_anchor, anchors.is_anchor, k, limit)
 
-    spec before = self
-    spec is_anchor = anchors.is_anchor
     @probe(network, source, anchors.is_anchor, k, limit, edit search, edit side)
     anchors.add(network, source, k + 1)
-    proof still_sweeping(before, self, network, old first.is_anchor, is_anchor, source, k, limit)
   }
 }
 

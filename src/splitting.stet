@@ -257,7 +257,6 @@ internal fn sides(network: Network, separator: [Int]) -> List<Cut> {
       cut.is_real(network) and every node in cut.side { not separator.has(node) }
     }
 
-    invariant every cut in cuts { is_side(network, separator, cut.side) }
     invariant every node, flag in is_placed {
       if flag {
         separator.has(node) or any cut in cuts { cut.side.has(node) }
@@ -265,10 +264,6 @@ internal fn sides(network: Network, separator: [Int]) -> List<Cut> {
         node >= start
       }
     }
-
-    invariant cuts.size > 0
-      or ((every node in 0..start { separator.has(node) })
-        and every node, flag in is_placed { flag == separator.has(node) })
 
     if is_placed[start] { continue }
     spec before = is_placed

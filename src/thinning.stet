@@ -18,8 +18,8 @@ internal fn thinned(network: Network, k: Size) -> Network {
   var queue = Queue.new(network, k + 1), kept = List<(Int, Int)>()
   loop {
     decreases queue.is_waiting.count(flag => flag)
-    invariant queue.is_waiting.size == network.size() and queue.by_score.size == k + 2
-    invariant every link in kept { network.is_linked(link.0, link.1) }
+
+    // Whatever splits the kept links splits all those of the nodes that have been visited.
     invariant loses_nothing(network, k, kept, queue.is_waiting, queue.scores)
 
     spec before = queue
@@ -71,10 +71,7 @@ fn Queue.keep_links(edit self, network: Network, node: Int, k: Size, edit kept: 
   claim @is_waiting == old @is_waiting and @by_score.size == k + 2
   claim has_kept(node, network.neighbors[node], k, old kept, kept, old @scores, self)
 
-  for at, next in network.neighbors[node] {
-    invariant @is_waiting == old @is_waiting and @by_score.size == k + 2
-    invariant has_kept(node, network.neighbors[node][..at], k, old kept, kept, old @scores, self)
-
+  for next in network.neighbors[node] {
     if @is_waiting[next] and @scores[next] <= k {
       @promote(next)
       kept.push((node, next))

@@ -229,12 +229,9 @@ fn sides_by_size(network: Network, separator: [Int]) -> List<List<Int>> {
 
   // They're found in the order of their earliest nodes, and the sort keeps that for ties.
   var found = sides(network, separator).map(cut => cut.side)
-  prove fit_in(found, network.size())
   found.sort_by_int(side => -side.size)
   prove fit_in(found, network.size())
   for at in 1..found.size {
-    invariant are_all_sides(found, network, separator)
-
     spec before = found
     found[at].sort()
     proof reordering_keeps_sides(before, found, at, network, separator)

@@ -68,6 +68,8 @@ proof fn feeders_are_behind(fan: Fan, node: Int) {
     }
   } by {
     feeder_is_behind(fan, goal, node)
+
+    // No link crosses the goal, so a neighbor isn't on the far side either.
     prove every next in fan.network.neighbors[node] {
       goal.joins(fan.source, fan.flow.feeder[next])
     } by {
@@ -112,7 +114,6 @@ proof fn whole_side_is_a_branch(fan: Fan, branch: Branch, side: [Int]) {
 
   border_is_a_separator(fan, side, branch.separator, branch.separator)
   pigeonhole_in_range(side, node => node, 0, fan.network.size())
-  prove side[..branch.size] == side
 }
 
 spec fn Fan.leads_to(self, branch: Branch, nodes: [Int], goal: Division<Int>) -> Bool {
@@ -156,9 +157,6 @@ proof fn pinned_nodes_stay(separator: [Int], pinned: Int, side: [Int], next: [In
   require 0 <= pinned <= separator.size, every node in separator[..pinned] { not side.has(node) }
   require separator.filter(node => not side.has(node)).is_prefix_of(next)
   claim separator[..pinned].is_prefix_of(next)
-
-  prove separator == separator[..pinned] + separator[pinned..]
-  prove separator[..pinned].filter(node => not side.has(node)) == separator[..pinned]
 }
 
 proof fn leaf_is_found(fan: Fan, stack: [Branch], nodes: [Int], separator: [Int]) {
@@ -199,19 +197,6 @@ proof fn still_on_track(
   require fan.is_on_track(stack, before, found), has_forked(stack, beyond, pending)
   require fan.has_passed(stack[stack.size - 1], before, beyond, after)
   claim fan.is_on_track(pending, after, found)
-
-  last = stack.size - 1
-  prove every branch in stack { after[..branch.size] == before[..branch.size] }
-  prove every at in 0..last { pending[at] == stack[at] }
-  prove every branch in pending { fan.is_branch(branch, after) }
-  prove every goal: Division<Int> {
-    every at, branch in stack {
-      if fan.leads_to(branch, before, goal) {
-        fan.leads_to(pending[at], after, goal)
-          or fan.leads_to(pending[pending.size - 1], after, goal)
-      }
-    }
-  }
 }
 
 spec fn Branch.choices_left(self, network: Network) -> Int {
@@ -243,13 +228,8 @@ proof fn fewer_branches(network: Network, stack: [Branch], beyond: Branch?, pend
   claim pending.sum(branch => most_branches(branch.choices_left(network)))
     < stack.sum(branch => most_branches(branch.choices_left(network)))
 
-  rest = stack[..stack.size - 1]
-  prove stack == rest + [stack[stack.size - 1]]
   if beyond is some(next) {
     more_choices_more_branches(next.choices_left(network), choices - 1)
-    prove pending == rest + [pending[stack.size - 1]] + [next]
-  } else {
-    prove pending == rest + [pending[stack.size - 1]]
   }
 }
 

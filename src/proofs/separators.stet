@@ -61,6 +61,7 @@ proof fn seed_is_done(
 
   claim only_miss_those_with(earlier + [seed], after, network, k, limit)
 
+  // The earlier seeds are removed, and the seed's neighbors aren't across from it.
   prove every division: Division<Int> {
     every node in 0..network.size() {
       if division.removed.size <= k
@@ -104,34 +105,6 @@ spec fn Separators.is_sweeping(
     every node in 0..network.size() {
       if strands(network, division, node, first, k) {
         @cover(division, limit) or strands(network, division, node, is_anchor, k)
-      }
-    }
-  }
-}
-
-proof fn still_sweeping(
-  before: Separators,
-  after: Separators,
-  network: Network,
-  first: [Bool],
-  is_anchor: [Bool],
-  source: Int,
-  k: Int,
-  limit: Int,
-) {
-  require before.is_sweeping(network, first, is_anchor, k, limit)
-  require after.has_grown_from(before, limit), 0 <= source < is_anchor.size
-  require every division: Division<Int> {
-    if strands(network, division, source, is_anchor, k) { after.cover(division, limit) }
-  }
-
-  claim after.is_sweeping(network, first, is_anchor.with_item_at(source, true), k, limit)
-
-  prove every division: Division<Int> {
-    every node in 0..network.size() {
-      if strands(network, division, node, is_anchor, k) {
-        strands(network, division, source, is_anchor, k)
-          or strands(network, division, node, is_anchor.with_item_at(source, true), k)
       }
     }
   }

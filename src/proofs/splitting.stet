@@ -125,12 +125,6 @@ proof fn side_is_a_cut(network: Network, start: Int, cut: Cut, before: [Bool], a
 
   claim cut.is_real(network) and are_whole_sides(after, network, cut.separator)
   claim is_side(network, cut.separator, cut.side)
-
-  prove every division: Division<Int> {
-    if division.removed == cut.separator {
-      every node in division.removed { before.get(node) == true }
-    }
-  }
 }
 
 // The parts have every tough group that has lost a node, and no other.

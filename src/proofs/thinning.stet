@@ -90,6 +90,8 @@ proof fn visit_loses_nothing(
   require loses_nothing(network, k, earlier, before.is_waiting, before.scores)
   claim loses_nothing(network, k, kept, after.is_waiting, after.scores)
 
+  // Nobody across from the node has a score above the number visited, so each link across would
+  // have been kept. An importer's proof needs these steps too (slow/importer.sh).
   prove every division: Division<Int> {
     if division.removed.size <= k and is_clean_of(division, kept) {
       is_clean_so_far(network, division, after.is_waiting, after.scores)

@@ -58,11 +58,6 @@ proof fn reordering_keeps_sides(
     every i, side in after { i == at or side == before[i] }
   claim are_all_sides(after, network, separator)
 
-  prove every i, side in after {
-    have_same_nodes(side, before[i]) and side.size == before[i].size
-  }
-
-  prove before[at].has(after[at][0])
   prove is_side(network, separator, after[at])
 }
 
@@ -107,9 +102,7 @@ proof fn thin_side_is_whole(thin: Network, network: Network, separator: [Int], s
   claim is_side(network, separator, side) and side.size <= network.size()
 
   pigeonhole_in_range(side, node => node, 0, network.size())
-  pigeonhole_in_range(separator, node => node, 0, network.size())
   prove is_clean(thin, Division { removed: separator, side })
-  prove is_clean(network, Division { removed: separator, side })
 }
 
 proof fn spot_is_right<Node: Key + Copy>(
@@ -134,8 +127,6 @@ proof fn spot_is_right<Node: Key + Copy>(
   staying = sides[0].map(node => names[node])
   thin_side_is_whole(thin, network, separator, sides[0])
   side_alike(network, names, links, separator, spot.separator, sides[0], staying)
-  prove every node, name in names { spot.separator.has(name) == separator.has(node) }
-  prove every node, name in names { staying.has(name) == sides[0].has(node) }
   prove every at, side in spot.cut_off {
     side.size == sides[at + 1].size
       and every node, name in names { side.has(name) == sides[at + 1].has(node) }
@@ -143,11 +134,6 @@ proof fn spot_is_right<Node: Key + Copy>(
 
   prove every j, later in spot.cut_off {
     every i in 0..j { share_no_node(spot.cut_off[i], later) }
-  }
-
-  prove every side in spot.cut_off { share_no_node(staying, side) and staying.size >= side.size }
-  prove every node, name in names {
-    every at in 1..sides.size { not sides[at].has(node) or spot.cut_off[at - 1].has(name) }
   }
 
   prove every name in names {
@@ -256,8 +242,6 @@ proof fn weakness_is_measured<Node: Key + Copy>(
   if separator is some(nodes) {
     named = nodes.map(node => names[node])
     measured_alike(network, names, links, everyone, names, k, separator, named)
-  } else {
-    measured_alike(network, names, links, everyone, names, k, none, none)
   }
 }
 
@@ -273,8 +257,6 @@ proof fn names_differ<Node: Key + Copy>(
   require is_renaming(a, names, named_a), is_renaming(b, names, named_b)
   claim a == b or not have_same_nodes(named_a, named_b)
 
-  within_alike(names, a, named_a, b, named_b)
-  within_alike(names, b, named_b, a, named_a)
   if have_same_nodes(a, b) { same_members_sorted(a, b, (x, y) => x < y) }
 }
 
@@ -368,7 +350,6 @@ proof fn one_is_left_out<Node: Key + Copy>(
     found = separators.found.keys()
     extra = found[limit]
     named = extra.map(node => names[node])
-    prove is_rising(extra) and is_renaming(extra, names, named)
     prove every spot in report.weak_spots { not have_same_nodes(spot.separator, named) } by {
       prove every at in 0..limit {
         if is_renaming(found[at], names, spot.separator) {
@@ -379,14 +360,11 @@ proof fn one_is_left_out<Node: Key + Copy>(
       }
     }
 
-    splits_alike(thin, network, report.connectivity)
     prove every inner: Division<Int> {
       if inner.removed == extra and splits(thin, inner) { not report.misses_none(links, names) }
     } by {
       splits_when_named(network, names, links, inner)
       outer = named_division(inner, names)
-      prove have_same_nodes(outer.removed, named)
-      prove splits_with(links, names, outer, report.connectivity)
       prove every spot in report.weak_spots { not have_same_nodes(spot.separator, outer.removed) }
     }
   }
@@ -416,20 +394,9 @@ proof fn key_members_are_exact<Node: Key + Copy>(
     splits_when_named(network, names, links, inner)
   }
 
-  prove every node, name in names {
-    if is_in_a_separator(thin, node, k) {
-      any outer: Division<Node> {
-        splits_with(links, names, outer, k) and outer.removed.has(name)
-      }
-    }
-  }
-
   prove every outer: Division<Node> {
     if splits_with(links, names, outer, k) { is_within(outer.removed, report.key_members) }
   } by {
     splits_when_numbered(network, names, links, outer)
-    inner = numbered_division(outer, names)
-    prove separators.cover(inner, limit)
-    prove every at, node in inner.removed { report.key_members.has(outer.removed[at]) }
   }
 }
