@@ -12,8 +12,8 @@
 8. A program that adds the package can be proved and released, even if its own claims rest on the
    package's. So a spec function can't pass a proof's lists to one that's generic in code's types:
    make that one `Exact`. A function with a `proved require` is `internal`, so that other importers
-   needn't prove it. And `must not panic` has to stay in proved.stet. After changing a proof about
-   weak spots, run slow/importer.sh.
+   needn't prove it. And `must not panic` has to stay in proved.stet. After changing a proof, run the
+   scripts in slow/.
 9. A weak spot has exactly as many members as its group's connectivity. Removing them leaves exactly
    the sides that it lists and the one that stays, with no link between any two sides.
 10. A list of weak spots that's marked complete misses no smallest separator, so for a block it

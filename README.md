@@ -175,7 +175,7 @@ The proofs are run for nodes that are Ints or Texts, and take Stet's standard li
 - The order of the members in a weak spot and of the key members, and how ties are settled: which side stays, and which of two sides or weak spots comes first.
 - That the order of the links doesn't change the groups, or a group's weak spots.
 - That the examples above print what's shown, and that the first prints the right tree for other links.
-- That a program which adds the package can be proved and released, with nodes of several types and claims of its own. Claims about weak spots are tried by slow/importer.sh, which is run by hand.
+- That a program which adds the package can be proved and released, with nodes of several types and claims of its own. The claims are tried by the scripts in slow/, which are run by hand.
 - That groups which can only be cut off one after another don't each take a pass over the network, and that asking about a small group doesn't either.
 
 The tests also compare the blocks and the smallest separators with a model that tries every set of nodes, on all networks of up to 5 nodes and on random ones of up to 12. Larger ones get lighter checks.

@@ -91,7 +91,7 @@ proof fn visit_loses_nothing(
   claim loses_nothing(network, k, kept, after.is_waiting, after.scores)
 
   // Nobody across from the node has a score above the number visited, so each link across would
-  // have been kept. An importer's proof needs these steps too (slow/importer.sh).
+  // have been kept. An importer's proof needs these steps too.
   prove every division: Division<Int> {
     if division.removed.size <= k and is_clean_of(division, kept) {
       is_clean_so_far(network, division, after.is_waiting, after.scores)

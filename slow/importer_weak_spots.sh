@@ -1,6 +1,5 @@
 #!/bin/sh
-# As test/importer.sh, but this program's claims rest on those of find_weak_spots. That takes over a
-# minute, so the gate doesn't run it. Run it from the package's folder after changing a proof.
+# As importer_blocks.sh, but this program's claims rest on those of find_weak_spots.
 set -eu
 
 package=$PWD
