@@ -1,5 +1,11 @@
 # Notes
 
+## Open questions
+- **What should a block's separator be if each of its smallest separators has a protected member,**
+  as in the path 1-2-3 with 2 protected? The ticket says that a separator leaves them out, but a
+  larger separator, or none, would break rule 2. So such a block keeps the separator that it gets
+  without the list, even if another has fewer protected members.
+
 ## Rules that must always hold
 1. A block with connectivity k stays connected after any fewer than k of its nodes are removed.
 2. A block's separator has exactly k of its members, and really splits it. A block only lacks one if
@@ -19,6 +25,9 @@
 10. A list of weak spots that's marked complete misses no smallest separator, so for a block it
     includes the block's own.
 11. A member is a key member exactly when some smallest separator has it, whatever the limit.
+12. Protecting members changes nothing but separators. The blocks, their order, their
+    connectivities, and each node's level and depth are the same as without the list.
+13. With no protected members, every answer is the one that a call without the list gets.
 
 ## Other rules
 - A network with no nodes has one empty block. It, and a network of one node, has connectivity 0 and
@@ -29,7 +38,12 @@
 - A block's children are sorted by their members, compared in the order of first mention.
 - If a block has several smallest separators, the same input always gets the same one, but links in
   another order may get another. The groups themselves don't depend on that order.
-- About 100,000 nodes is enough for finding the blocks of a clustered network.
+- A block's separator has no protected member if any of its smallest separators has none. If the one
+  that it gets without the list has none, it keeps that one.
+- The order of the protected members, repeats, and names that aren't in the network make no
+  difference. The list adds no node, and doesn't count as a first mention.
+- About 100,000 nodes is enough for finding the blocks of a clustered network. A network that takes
+  seconds without protected members takes seconds with them.
 - Asking for a small group's weak spots doesn't take a pass over the whole network, even if it has a
   hub. A group of a few thousand members with a low connectivity takes seconds, however dense it is.
 - With a limit of 0, a group that's in pieces gets an incomplete list, since it has one weak spot. A
