@@ -8,8 +8,8 @@
 part proofs/bottlenecks
 
 import ./divisions {
-  Division, are_separators, has_at_least, is_clean, is_in_a_separator, is_separator, splits,
-  strands, withstands,
+  Division, are_separators, has_at_least, is_clean, is_in_a_separator, is_separator,
+  is_unprotected_separator, spares, splits, strands, withstands,
 }
 import ./flows { Flow, bottleneck_is_narrow }
 import ./groups { is_within }
@@ -276,4 +276,49 @@ internal fn Fan.flag_separators(self, edit side: Side, edit is_key: [Bool]) {
 
   proof all_have_been_met(self, sides, met.keys())
   for node in met.keys() { is_key[node] = true }
+}
+
+// Returns the separator of the nearest bottleneck that has no protected node, in rising order. A
+// protected node that's next to the source's side can only be on that side, so there's no choice to
+// make.
+internal fn Fan.unprotected_separator(self, edit side: Side, is_protected: [Bool]) -> List<Int>? {
+  proved require @is_sound(), side.is_inside.size == @network.size()
+  proved require is_protected.size == @network.size()
+  claim side.is_inside.size == @network.size()
+  claim match result {
+    some(nodes) => is_unprotected_separator(@network, nodes, is_protected, @width())
+    none => every goal: Division<Int> {
+      not (@is_blocked_by(goal) and spares(goal.removed, is_protected))
+    }
+  }
+
+  side.truncate(0)
+  if not side.grow(self, @source) { return none }
+  var at = 0
+  while at < side.nodes.size {
+    decreases @network.size() - at
+    invariant @is_behind_all_that_spare(side.nodes, is_protected)
+    invariant every i in 0..at {
+      has_all_protected(side.nodes, @network.neighbors[side.nodes[i]], is_protected)
+    }
+
+    proof pigeonhole_in_range(side.nodes, node => node, 0, @network.size())
+    spec earlier = side.nodes
+    node = side.nodes[at]
+    for done, next in @network.neighbors[node] {
+      invariant earlier.is_prefix_of(side.nodes)
+      invariant @is_behind_all_that_spare(side.nodes, is_protected)
+      invariant has_all_protected(side.nodes, @network.neighbors[node][..done], is_protected)
+
+      if is_protected[next] and not side.grow(self, next) { return none }
+    }
+
+    at += 1
+  }
+
+  border = side.border(@network, [], 0)
+  spec unsorted = border
+  separator = border.sorted()
+  proof border_is_a_separator(self, side.nodes, unsorted, separator)
+  separator
 }

@@ -113,6 +113,24 @@ pub spec fn are_separators(network: Network, found: [List<Int>], k: Int) -> Bool
   }
 }
 
+// None of the nodes is protected.
+pub spec fn spares(nodes: [Int], is_protected: [Bool]) -> Bool {
+  every node in nodes { is_protected.get(node) != true }
+}
+
+// It's a separator of `k` nodes, in rising order, and none of them is protected.
+pub spec fn is_unprotected_separator(
+  network: Network,
+  nodes: [Int],
+  is_protected: [Bool],
+  k: Int,
+) -> Bool {
+  is_rising(nodes)
+    and nodes.size == k
+    and is_separator(network, nodes)
+    and spares(nodes, is_protected)
+}
+
 // Some separator of at most `k` nodes has this one.
 pub spec fn is_in_a_separator(network: Network, node: Int, k: Int) -> Bool {
   any division: Division<Int> {

@@ -319,3 +319,13 @@ proof fn all_have_been_met(fan: Fan, sides: [List<Int>], met: [Int]) {
     side_splits(fan, Division { removed, side })
   }
 }
+
+spec fn has_all_protected(side: [Int], nodes: [Int], is_protected: [Bool]) -> Bool {
+  every node in nodes { is_protected.get(node) != true or side.has(node) }
+}
+
+spec fn Fan.is_behind_all_that_spare(self, side: [Int], is_protected: [Bool]) -> Bool {
+  every goal: Division<Int> {
+    if @is_blocked_by(goal) and spares(goal.removed, is_protected) { @is_behind(side, goal) }
+  }
+}
