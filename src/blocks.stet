@@ -34,6 +34,12 @@ pub spec fn Block.is_right<Node: Key + Copy>(self, links: [(Node, Node)]) -> Boo
   is_measured(links, @members, @connectivity, @separator)
 }
 
+pub spec fn Block.differs_only_in_separator<Node: Key + Copy>(self, other: Block<Node>) -> Bool {
+  @members == other.members
+    and @children == other.children
+    and (@connectivity, @parent, @depth) == (other.connectivity, other.parent, other.depth)
+}
+
 pub spec fn Block.is_tougher_part_of<Node: Key + Copy>(self, outer: Block<Node>) -> Bool {
   @connectivity > outer.connectivity and is_within(@members, outer.members)
 }

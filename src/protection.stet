@@ -1,21 +1,140 @@
-// Finds a smallest separator that has no protected node, without listing the others.
+// Gives a block a smallest separator that has no protected node, without listing the others.
 //
-// This is the sweep of separators.stet, but it only needs one seed, since no such separator has a
-// protected node. The seed and its neighbors are the first anchors, so the side across from the
-// seed has none. As the other nodes become anchors in turn, the first one from that side has the
-// separator as a bottleneck of its fan to the anchors.
+// The search is the sweep of separators.stet, but it only needs one seed, since no such separator
+// has a protected node. The seed and its neighbors are the first anchors, so the side across from
+// the seed has none. As the other nodes become anchors in turn, the first one from that side has
+// the separator as a bottleneck of its fan to the anchors.
 
 part proofs/protection
 
 import ./anchors { Anchors }
+import ./blocks { Block }
 import ./bottlenecks { Fan, Side }
 import ./divisions {
   Division, has_at_least, is_threat, is_unprotected_separator, spares, splits, strands, withstands,
 }
 import ./fans { FanSearch, has_direct_fan }
 import ./flows { paths_tie }
-import ./network { Network }
+import ./groups { divides, is_measured, splits_with }
+import ./network { Network, is_listed, is_rising }
+import ./renaming {
+  measured_alike, renamed, splits_when_named, splits_when_numbered, stands_for, whole_is_measured,
+}
 import ./separators { no_cut_is_narrower, seed_has_enough_anchors }
+
+// The block is the usual one, unless that one's separator has a protected node and some other has
+// none. Then it has such a separator instead.
+pub spec fn is_protected_form(
+  block: Block<Int>,
+  usual: Block<Int>,
+  network: Network,
+  is_protected: [Bool],
+) -> Bool {
+  block.differs_only_in_separator(usual)
+    and block.is_right(network.links())
+    and if block.separator == usual.separator {
+      spares(usual.separator else [], is_protected) or is_unavoidable(usual, network, is_protected)
+    } else {
+      usual.separator is some(before)
+        and not spares(before, is_protected)
+        and block.separator is some(after)
+        and spares(after, is_protected)
+    }
+}
+
+// Each smallest separator of the block has a protected node.
+pub spec fn is_unavoidable(block: Block<Int>, network: Network, is_protected: [Bool]) -> Bool {
+  every division: Division<Int> {
+    if splits_with(network.links(), block.members, division, block.connectivity) {
+      not spares(division.removed, is_protected)
+    }
+  }
+}
+
+// Replaces each separator that has a protected node, if the block has another that has none.
+internal fn protect(
+  take blocks: List<Block<Int>>,
+  network: Network,
+  is_protected: [Bool],
+) -> List<Block<Int>> {
+  proved require is_protected.size == network.size()
+  proved require every block in blocks {
+    block.is_right(network.links())
+      and is_rising(block.members)
+      and network.has_nodes(block.members)
+  }
+
+  claim result.size == old blocks.size
+  claim every at, block in result {
+    is_protected_form(block, (old blocks)[at], network, is_protected)
+  }
+
+  var positions = List.filled(network.size(), 0)
+  for at in 0..blocks.size {
+    invariant blocks.size == old blocks.size and positions.size == network.size()
+    invariant every i, block in blocks {
+      if i < at {
+        is_protected_form(block, (old blocks)[i], network, is_protected)
+      } else {
+        block == (old blocks)[i]
+      }
+    }
+
+    if better_separator(blocks[at], network, is_protected, edit positions) is some(better) {
+      blocks[at].separator = better
+    }
+  }
+
+  blocks
+}
+
+// Returns none if the block's own separator has no protected node, or if all the others have one
+// too.
+fn better_separator(
+  block: Block<Int>,
+  network: Network,
+  is_protected: [Bool],
+  edit positions: [Int],
+) -> List<Int>? {
+  proved require block.is_right(network.links()), is_rising(block.members)
+  proved require network.has_nodes(block.members)
+  proved require is_protected.size == network.size(), positions.size == network.size()
+  claim match result {
+    some(nodes) => is_measured(network.links(), block.members, block.connectivity, result)
+      and spares(nodes, is_protected)
+      and block.separator is some(own)
+      and not spares(own, is_protected)
+    none => is_protected_form(block, block, network, is_protected)
+  }
+
+  Block { members, connectivity, separator, .. } = block
+  if not (try separator).any(node => is_protected[node]) { return none }
+
+  piece = network.among(members, edit positions)
+  prove stands_for(piece, members, network.links())
+  proof piece_is_as_tough(piece, block, network)
+  flags = members.map(member => is_protected[member])
+  seed = flags.find(true) else panic("a separator is made of members")
+  found = search_from(piece, connectivity, seed, flags)
+  better = found.map(nodes => renamed(nodes, members))
+  proof if found is not none {
+    whole_is_measured(piece, connectivity, found)
+    measured_alike(
+      piece,
+      members,
+      network.links(),
+      range_list(0, members.size),
+      members,
+      connectivity,
+      found,
+      better,
+    )
+  } else {
+    unavoidable_in_piece(piece, flags, block, network, is_protected)
+  }
+
+  better
+}
 
 // `k` is the network's connectivity, and its nodes mustn't all be linked to each other. The seed is
 // any protected node. Returns none if each smallest separator has a protected node.
@@ -24,11 +143,7 @@ fn search_from(network: Network, k: Size, seed: Int, is_protected: [Bool]) -> Li
   proved require is_protected.size == network.size(), is_protected.get(seed) == true
   claim match result {
     some(nodes) => is_unprotected_separator(network, nodes, is_protected, k)
-    none => every division: Division<Int> {
-      if division.removed.size <= k and splits(network, division) {
-        not spares(division.removed, is_protected)
-      }
-    }
+    none => never_spares(network, k, is_protected)
   }
 
   var search = FanSearch.new(network), side = Side.new(network), anchors = Anchors.new(network)

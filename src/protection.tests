@@ -1,5 +1,6 @@
 import random
-import ../tests/model { Model }
+import ./blocks { all_blocks }
+import ../tests/model { Model, set_of }
 import ../tests/samples { any_links, clique, layered_links, ring }
 
 // Tries each protected node as the seed.
@@ -50,4 +51,24 @@ test "a thick ring is cut at the only two places that aren't protected" {
   is_protected = List.filled_by(40, node => not exposed.has(node))
   found = search_from(network, 6, try is_protected.find(true), is_protected)
   expect found == if 2 <= start <= 8 { none } else { some(exposed) }
+}
+
+test "a block only changes its separator, and only if another has no protected node" (seed: u32) {
+  var rng = random.new(seed)
+  size = rng.between(2, 11)
+  links = if rng.below(2) == 0 { any_links(edit rng, size) } else { layered_links(edit rng, size) }
+  network = Network.new(size, links)
+  protected = List.filled_by(rng.below(size), _ => rng.below(size))
+  usual = all_blocks(network)
+  blocks = protect(usual, network, network.flags(protected))
+  expect blocks.size == usual.size
+  for at, block in blocks {
+    expect Block { ..block, separator: usual[at].separator } == usual[at]
+    allowed = Model.new(size, links).separators_without(set_of(protected), set_of(block.members))
+    if usual[at].separator is some(own) and not allowed.has(own) and not allowed.is_empty() {
+      expect block.separator is some(separator) and allowed.has(separator)
+    } else {
+      expect block.separator == usual[at].separator
+    }
+  }
 }

@@ -75,6 +75,17 @@ pub fn Model.smallest_separators(self) -> List<List<Int>> {
   splitting.filter(set => size_of(set) == fewest).map(set => @nodes_in(set)).sorted()
 }
 
+// All the smallest sets of nodes whose removal splits the group, but for those with a protected
+// one.
+pub fn Model.separators_without(self, protected: Int, group: Int) -> List<List<Int>> {
+  splitting =
+    List.filled_by(group, set => set).filter(set => (set & group) == set and @is_split(group - set))
+  fewest = splitting.map(set => size_of(set)).min()
+  splitting
+    .filter(set => size_of(set) == fewest and (set & protected) == 0)
+    .map(set => @nodes_in(set))
+}
+
 // The whole network, and each connected set that no larger set around it is as tough as. Each comes
 // with its connectivity.
 pub fn Model.blocks(self) -> Map<Int, Int> {
