@@ -37,9 +37,13 @@ pub data Hierarchy<Node: Key> {
 // Returns the blocks of an undirected network. Its nodes are those in `nodes` and then any others
 // that `links` mentions, so only a node that has no links needs to be listed. A link that's
 // repeated, or that joins a node to itself, adds nothing.
+//
+// A block's separator leaves out the `protected` members, unless each of its smallest separators
+// has one. Nothing else depends on that list, and it may have names that aren't in the network.
 pub fn find_blocks<Node: Key + Copy + Owned>(
   links: [(Node, Node)],
   nodes: [Node] = [],
+  protected: [Node] = [],
 ) -> Hierarchy<Node> {
   claim never panics
   claim terminates
@@ -63,7 +67,7 @@ pub fn find_blocks<Node: Key + Copy + Owned>(
   claim are_highest(result.levels, result.blocks, result.blocks.map(block => block.connectivity))
   claim are_highest(result.depths, result.blocks, result.blocks.map(block => block.depth))
 
-  found = named_blocks(links, nodes)
+  found = named_blocks(links, nodes, protected)
   Hierarchy {
     levels: highest(found, found.map(block => block.connectivity)),
     depths: highest(found, found.map(block => block.depth)),

@@ -33,3 +33,15 @@ test "the weak spots of the karate club's block of 28" {
     "[30, 34] [[27]] 1",
   ]
 }
+
+test "the karate club's separators, with 4 and 34 protected" {
+  links = friends.flat_map(((member, others)) => others.map(other => (member, other)))
+  found = cohesion.find_blocks(links, protected: [4, 34])
+  expect found.blocks[1].members.size == 28 and found.blocks[1].separator == some([1, 2])
+  expect found.levels[4] == 4 and found.levels[34] == 4
+
+  // Member 32 is mentioned first, as a friend of member 1, and then 28, as a friend of member 3.
+  block = try found.blocks.first_where(each => each.members.size == 18)
+  allowed: List<List<Int>> = [[32, 24, 25], [32, 28, 24], [32, 28, 26]]
+  expect allowed.has(try block.separator)
+}

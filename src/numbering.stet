@@ -9,14 +9,16 @@ import ./blocks {
 }
 import ./groups { Group, is_within, members_are_linked }
 import ./network { Network, is_listed }
+import ./protection { protect }
 import ./renaming {
   is_renaming, measured_alike, numbered_group, renamed, stands_for, tough_alike, within_alike,
 }
 
-// Returns what `all_blocks` does, in the caller's own nodes.
+// Returns what `all_blocks` and then `protect` do, in the caller's own nodes.
 pub fn named_blocks<Node: Key + Copy + Owned>(
   links: [(Node, Node)],
   nodes: [Node],
+  protected: [Node],
 ) -> List<Block<Node>> {
   claim result.size > 0 and are_the_nodes(result[0].members, links, nodes)
   claim every block in result { block.is_right(links) }
@@ -24,7 +26,10 @@ pub fn named_blocks<Node: Key + Copy + Owned>(
   claim are_listed_once(result) and are_maximal(result, links) and have_nearest_parents(result)
 
   Numbered { network, names } = number_nodes(links, nodes)
-  numbered = all_blocks(network)
+  usual = all_blocks(network)
+  spec before = usual
+  numbered = protect(usual, network, flags_for(protected, names))
+  proof same_hierarchy(before, numbered, network.links())
   found = numbered.map(block => named(block, names))
   prove found[0].members == names
   proof blocks_alike(network, names, links, numbered, found)
@@ -60,6 +65,14 @@ fn number_nodes<Node: Key + Copy + Owned>(links: [(Node, Node)], nodes: [Node]) 
   names = seen.keys()
   proof numbering_keeps_links(links, names, pairs)
   Numbered { network: Network.new(names.size, pairs), names }
+}
+
+// Returns a flag for each of the names, which says whether it's one of these.
+fn flags_for<Node: Key + Copy + Owned>(nodes: [Node], names: [Node]) -> List<Bool> {
+  claim result.size == names.size and every at, name in names { result[at] == nodes.has(name) }
+
+  chosen = Set.of(nodes)
+  names.map(name => chosen.has(name))
 }
 
 fn named<Node: Key + Copy>(block: Block<Int>, names: [Node]) -> Block<Node> {

@@ -109,3 +109,12 @@ proof fn none_can_grow<Node: Key + Copy>(blocks: [Block<Node>], links: [(Node, N
   require miss_nothing(blocks, links), are_listed_once(blocks)
   claim are_maximal(blocks, links)
 }
+
+proof fn same_hierarchy(before: [Block<Int>], after: [Block<Int>], links: [(Int, Int)]) {
+  require after.size == before.size
+  require every at, block in after { block.differs_only_in_separator(before[at]) }
+  require are_nested(before), are_breadth_first(before), miss_nothing(before, links)
+  require are_listed_once(before), have_nearest_parents(before)
+  claim are_nested(after) and are_breadth_first(after) and miss_nothing(after, links)
+  claim are_listed_once(after) and have_nearest_parents(after)
+}
