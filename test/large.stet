@@ -34,7 +34,7 @@ pub fn add_clique(edit links: Links, nodes: [Int]) {
 }
 
 // Cliques of six, each of which shares two members with the next.
-fn chain(count: Int) -> Links {
+pub fn chain(count: Int) -> Links {
   var links = Links()
   for i in 0..count { add_clique(edit links, List.filled_by(6, j => 4 * i + j)) }
   links
@@ -49,7 +49,7 @@ pub fn windmill(count: Int) -> Links {
 
 // Cliques of six in a ring, each with one more link to the clique that's paired with it at random.
 // Any of them can be cut off by three nodes, but no one separator makes much headway.
-fn villages(count: Int) -> Links {
+pub fn villages(count: Int) -> Links {
   var rng = random.new(2), links = Links(), pairs = List.filled_by(count, i => i)
   rng.shuffle(edit pairs)
   for i in 0..count {
@@ -62,7 +62,7 @@ fn villages(count: Int) -> Links {
 }
 
 // Cliques of five in a row, each with a link to the next two. They come off one at a time.
-fn braid(count: Int) -> Links {
+pub fn braid(count: Int) -> Links {
   var links = Links()
   for i in 0..count {
     add_clique(edit links, List.filled_by(5, j => 5 * i + j))
@@ -136,7 +136,7 @@ fn timed(name: Str, links: Links) -> Hierarchy<Int> {
   found
 }
 
-fn is_split(links: Links, members: [Int], separator: [Int]) -> Bool {
+pub fn is_split(links: Links, members: [Int], separator: [Int]) -> Bool {
   left = Set.of(members).difference(Set.of(separator))
   var sets = graph.UnionFind.new()
   for (a, b) in links {

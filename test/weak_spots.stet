@@ -6,11 +6,13 @@ import ./large { Links, add_clique, grid, nearby, ring, scattered, teams, tree, 
 
 data WrongAnswer { group: Text, what: Text }
 
-fn check(name: Str, what: Str, is_right: Bool) {
+pub fn check(name: Str, what: Str, is_right: Bool) {
   if not is_right { fail WrongAnswer { group: name, what } }
 }
 
-fn from_to(first: Int, last: Int) -> List<Int> { List.filled_by(last - first + 1, i => first + i) }
+pub fn from_to(first: Int, last: Int) -> List<Int> {
+  List.filled_by(last - first + 1, i => first + i)
+}
 
 // Asks about a group, and prints how long that took with the indexing.
 fn timed(name: Str, links: Links, group: [Int], limit: Size = 10_000) -> WeakSpotReport<Int> {
@@ -35,7 +37,7 @@ fn check_counts(name: Str, links: Links, expected: (Int, Int, Int)) {
   check(name, "it's wrong about being complete", report.is_complete == (expected.1 <= 10_000))
 }
 
-fn within_ten_seconds<E>(name: Str, work: fn() fails E) {
+pub fn within_ten_seconds<E>(name: Str, work: fn() fails E) {
   start = Clock.monotonic()
   work()
   check(name, "it took too long", Clock.monotonic() - start < 10s)
