@@ -64,6 +64,9 @@ pub fn find_blocks<Node: Key + Copy + Owned>(
   // No block could be larger without getting weaker, and none is listed twice.
   claim are_maximal(result.blocks, links) and are_listed_once(result.blocks)
 
+  // A separator only has a protected member if each smallest one has.
+  claim every block in result.blocks { block.spares_if_it_can(links, protected) }
+
   claim are_highest(result.levels, result.blocks, result.blocks.map(block => block.connectivity))
   claim are_highest(result.depths, result.blocks, result.blocks.map(block => block.depth))
 

@@ -11,12 +11,12 @@ import ./src/divisions { Division }
 import ./src/groups { are_all_linked, divides, have_same_nodes }
 import ./src/network { is_listed }
 
-pub fn blocks_of_ints(links: [(Int, Int)], nodes: [Int]) -> Hierarchy<Int> {
-  find_blocks(links, nodes)
+pub fn blocks_of_ints(links: [(Int, Int)], nodes: [Int], protected: [Int]) -> Hierarchy<Int> {
+  find_blocks(links, nodes, protected)
 }
 
-pub fn blocks_of_texts(links: [(Text, Text)], nodes: [Text]) -> Hierarchy<Text> {
-  find_blocks(links, nodes)
+pub fn blocks_of_texts(links: [(Text, Text)], nodes: [Text], protected: [Text]) -> Hierarchy<Text> {
+  find_blocks(links, nodes, protected)
 }
 
 pub fn weak_spots_of_ints(links: [(Int, Int)], group: [Int], limit: Size) -> WeakSpotReport<Int> {

@@ -4,7 +4,7 @@ part proofs/blocks
 
 import ./connectivity { weakness }
 import ./divisions { Division }
-import ./groups { Group, divides, is_in_one_of, is_measured, is_within }
+import ./groups { Group, divides, is_in_one_of, is_measured, is_within, share_no_node, splits_with }
 import ./network { Network, is_rising }
 import ./renaming {
   is_renaming, measured_alike, numbered_group, renamed, stands_for, tough_alike, whole_is_measured,
@@ -32,6 +32,19 @@ pub data Block<Node> {
 
 pub spec fn Block.is_right<Node: Key + Copy>(self, links: [(Node, Node)]) -> Bool {
   is_measured(links, @members, @connectivity, @separator)
+}
+
+// Its separator only has a protected member if each of its smallest separators has one.
+pub spec fn Block.spares_if_it_can<Node: Key + Copy>(
+  self,
+  links: [(Node, Node)],
+  protected: [Node],
+) -> Bool {
+  share_no_node(@separator else [], protected) or every division: Division<Node> {
+    if splits_with(links, @members, division, @connectivity) {
+      not share_no_node(division.removed, protected)
+    }
+  }
 }
 
 pub spec fn Block.differs_only_in_separator<Node: Key + Copy>(self, other: Block<Node>) -> Bool {

@@ -7,11 +7,13 @@ import ./blocks {
   Block, all_blocks, are_breadth_first, are_listed_once, are_maximal, are_nested,
   have_nearest_parents, miss_nothing,
 }
-import ./groups { Group, is_within, members_are_linked }
+import ./divisions { Division, spares }
+import ./groups { Group, is_within, members_are_linked, share_no_node, splits_with }
 import ./network { Network, is_listed }
-import ./protection { protect }
+import ./protection { is_protected_form, is_unavoidable, protect }
 import ./renaming {
-  is_renaming, measured_alike, numbered_group, renamed, stands_for, tough_alike, within_alike,
+  divides_alike, numbered_division, is_renaming, measured_alike, numbered_group, renamed,
+  stands_for, tough_alike, within_alike,
 }
 
 // Returns what `all_blocks` and then `protect` do, in the caller's own nodes.
@@ -24,11 +26,13 @@ pub fn named_blocks<Node: Key + Copy + Owned>(
   claim every block in result { block.is_right(links) }
   claim are_nested(result) and are_breadth_first(result) and miss_nothing(result, links)
   claim are_listed_once(result) and are_maximal(result, links) and have_nearest_parents(result)
+  claim every block in result { block.spares_if_it_can(links, protected) }
 
   Numbered { network, names } = number_nodes(links, nodes)
   usual = all_blocks(network)
   spec before = usual
-  numbered = protect(usual, network, flags_for(protected, names))
+  is_protected = flags_for(protected, names)
+  numbered = protect(usual, network, is_protected)
   proof same_hierarchy(before, numbered, network.links())
   found = numbered.map(block => named(block, names))
   prove found[0].members == names
@@ -37,6 +41,7 @@ pub fn named_blocks<Node: Key + Copy + Owned>(
   proof listed_once_alike(names, numbered, found)
   proof nearest_alike(names, numbered, found)
   proof none_can_grow(found, links)
+  proof protected_alike(network, names, links, is_protected, protected, before, numbered, found)
   found
 }
 

@@ -68,7 +68,7 @@ pub spec fn agree<Node: Key + Copy>(
   }
 }
 
-proof fn divides_alike<Node: Key + Copy>(
+pub proof fn divides_alike<Node: Key + Copy>(
   network: Network,
   names: [Node],
   links: [(Node, Node)],

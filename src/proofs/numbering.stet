@@ -118,3 +118,42 @@ proof fn same_hierarchy(before: [Block<Int>], after: [Block<Int>], links: [(Int,
   claim are_nested(after) and are_breadth_first(after) and miss_nothing(after, links)
   claim are_listed_once(after) and have_nearest_parents(after)
 }
+
+spec fn are_flags_for<Node: Key + Copy>(
+  is_protected: [Bool],
+  protected: [Node],
+  names: [Node],
+) -> Bool {
+  is_protected.size == names.size
+    and every at, name in names { is_protected[at] == protected.has(name) }
+}
+
+proof fn protected_alike<Node: Key + Copy>(
+  network: Network,
+  names: [Node],
+  links: [(Node, Node)],
+  is_protected: [Bool],
+  protected: [Node],
+  usual: [Block<Int>],
+  numbered: [Block<Int>],
+  found: [Block<Node>],
+) {
+  require stands_for(network, names, links), are_flags_for(is_protected, protected, names)
+  require found.size == numbered.size == usual.size
+  require every at, block in numbered { is_named(block, names, found[at]) }
+  require every at, block in numbered { is_protected_form(block, usual[at], network, is_protected) }
+  claim every block in found { block.spares_if_it_can(links, protected) }
+
+  prove every at, block in found { block.spares_if_it_can(links, protected) } by {
+    if is_unavoidable(usual[at], network, is_protected) {
+      prove every outer: Division<Node> {
+        if splits_with(links, block.members, outer, block.connectivity) {
+          not share_no_node(outer.removed, protected)
+        }
+      } by {
+        inner = numbered_division(outer, names)
+        divides_alike(network, names, links, usual[at].members, block.members, inner, outer)
+      }
+    }
+  }
+}
