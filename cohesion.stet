@@ -16,7 +16,7 @@ import ./src/blocks {
 }
 import ./src/levels { are_highest, highest }
 import ./src/link_index
-import ./src/numbering { are_the_nodes, named_blocks }
+import ./src/numbering { are_the_nodes, named_blocks, survey }
 import ./src/weak_spots { report_on }
 
 pub type Block<Node> = blocks.Block<Node>
@@ -66,6 +66,9 @@ pub fn find_blocks<Node: Key + Copy + Owned>(
 
   // A separator only has a protected member if each smallest one has.
   claim every block in result.blocks { block.spares_if_it_can(links, protected) }
+
+  // Protecting members changes nothing else. proved.stet says that of a call with and one without.
+  claim survey(links, nodes).gives(result.blocks, protected)
 
   claim are_highest(result.levels, result.blocks, result.blocks.map(block => block.connectivity))
   claim are_highest(result.depths, result.blocks, result.blocks.map(block => block.depth))

@@ -8,8 +8,10 @@ must terminate
 
 import ./cohesion { Block, Hierarchy, WeakSpotReport, find_blocks, find_weak_spots, index_links }
 import ./src/divisions { Division }
-import ./src/groups { are_all_linked, divides, have_same_nodes }
+import ./src/groups { are_all_linked, divides, have_same_nodes, share_no_node }
+import ./src/levels { are_highest }
 import ./src/network { is_listed }
+import ./src/numbering { survey }
 
 pub fn blocks_of_ints(links: [(Int, Int)], nodes: [Int], protected: [Int]) -> Hierarchy<Int> {
   find_blocks(links, nodes, protected)
@@ -17,6 +19,74 @@ pub fn blocks_of_ints(links: [(Int, Int)], nodes: [Int], protected: [Int]) -> Hi
 
 pub fn blocks_of_texts(links: [(Text, Text)], nodes: [Text], protected: [Text]) -> Hierarchy<Text> {
   find_blocks(links, nodes, protected)
+}
+
+// Protecting members changes nothing but separators. One only changes if it had a protected member,
+// and then it has none. So with nobody protected, nothing changes.
+pub fn with_and_without(
+  links: [(Int, Int)],
+  nodes: [Int],
+  protected: [Int],
+) -> (Hierarchy<Int>, Hierarchy<Int>) {
+  claim result.0.levels == result.1.levels and result.0.depths == result.1.depths
+  claim result.0.blocks.size == result.1.blocks.size
+  claim every at, block in result.1.blocks {
+    is_usual_but_for(result.0.blocks[at], block, protected)
+  }
+
+  // The claims of `find_blocks` are about this call, so the proof has to know that it returns.
+  _ = survey(links, nodes)
+  found = find_blocks(links, nodes, protected)
+  usual = find_blocks(links, nodes)
+  prove found.blocks.size == usual.blocks.size
+  prove every at, block in found.blocks { block.differs_only_in_separator(usual.blocks[at]) }
+  proof highest_alike(
+    found.levels,
+    found.blocks,
+    found.blocks.map(block => block.connectivity),
+    usual.levels,
+    usual.blocks,
+    usual.blocks.map(block => block.connectivity),
+  )
+  proof highest_alike(
+    found.depths,
+    found.blocks,
+    found.blocks.map(block => block.depth),
+    usual.depths,
+    usual.blocks,
+    usual.blocks.map(block => block.depth),
+  )
+  (found, usual)
+}
+
+proof fn highest_alike(
+  a: Map<Int, Size>,
+  a_blocks: [Block<Int>],
+  a_scores: [Size],
+  b: Map<Int, Size>,
+  b_blocks: [Block<Int>],
+  b_scores: [Size],
+) {
+  require are_highest(a, a_blocks, a_scores),
+    are_highest(b, b_blocks, b_scores),
+    a_scores == b_scores
+  require every at, block in a_blocks { block.members == b_blocks[at].members }
+  claim a == b
+
+  prove every node, score in a { b.get(node) == score }
+  prove every node, score in b { a.get(node) == score }
+
+  pigeonhole(a.keys(), node => node, b.keys())
+  pigeonhole(b.keys(), node => node, a.keys())
+}
+
+spec fn is_usual_but_for(block: Block<Int>, usual: Block<Int>, protected: [Int]) -> Bool {
+  block.differs_only_in_separator(usual)
+    and (block.separator == usual.separator
+      or (usual.separator is some(before)
+        and not share_no_node(before, protected)
+        and block.separator is some(after)
+        and share_no_node(after, protected)))
 }
 
 pub fn weak_spots_of_ints(links: [(Int, Int)], group: [Int], limit: Size) -> WeakSpotReport<Int> {

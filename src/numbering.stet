@@ -9,7 +9,7 @@ import ./blocks {
 }
 import ./divisions { Division, spares }
 import ./groups { Group, is_within, members_are_linked, share_no_node, splits_with }
-import ./network { Network, is_listed }
+import ./network { Network, is_listed, is_rising }
 import ./protection { is_protected_form, is_unavoidable, protect }
 import ./renaming {
   divides_alike, numbered_division, is_renaming, measured_alike, numbered_group, renamed,
@@ -27,13 +27,14 @@ pub fn named_blocks<Node: Key + Copy + Owned>(
   claim are_nested(result) and are_breadth_first(result) and miss_nothing(result, links)
   claim are_listed_once(result) and are_maximal(result, links) and have_nearest_parents(result)
   claim every block in result { block.spares_if_it_can(links, protected) }
+  claim survey(links, nodes).gives(result, protected)
 
-  Numbered { network, names } = number_nodes(links, nodes)
-  usual = all_blocks(network)
-  spec before = usual
+  surveyed = survey(links, nodes)
+  spec before = surveyed
+  Survey { network, names, usual } = take surveyed
   is_protected = flags_for(protected, names)
   numbered = protect(usual, network, is_protected)
-  proof same_hierarchy(before, numbered, network.links())
+  proof same_hierarchy(before.usual, numbered, network.links())
   found = numbered.map(block => named(block, names))
   prove found[0].members == names
   proof blocks_alike(network, names, links, numbered, found)
@@ -41,8 +42,45 @@ pub fn named_blocks<Node: Key + Copy + Owned>(
   proof listed_once_alike(names, numbered, found)
   proof nearest_alike(names, numbered, found)
   proof none_can_grow(found, links)
-  proof protected_alike(network, names, links, is_protected, protected, before, numbered, found)
+  proof protected_alike(
+    network, names, links, is_protected, protected, before.usual, numbered, found,
+  )
+  proof usual_alike(before, is_protected, protected, numbered, found)
   found
+}
+
+// What's found before anyone is protected.
+pub data Survey<Node> { network: Network, names: List<Node>, usual: List<Block<Int>> }
+
+pub fn survey<Node: Key + Copy + Owned>(links: [(Node, Node)], nodes: [Node]) -> Survey<Node> {
+  claim stands_for(result.network, result.names, links)
+    and are_the_nodes(result.names, links, nodes)
+  claim result.usual.size > 0 and result.usual[0].members == range_list(0, result.names.size)
+  claim every block in result.usual {
+    block.is_right(result.network.links())
+      and is_rising(block.members)
+      and result.network.has_nodes(block.members)
+  }
+
+  claim are_nested(result.usual) and are_breadth_first(result.usual)
+  claim miss_nothing(result.usual, result.network.links())
+  claim are_listed_once(result.usual) and have_nearest_parents(result.usual)
+
+  Numbered { network, names } = number_nodes(links, nodes)
+  Survey { usual: all_blocks(network), network, names }
+}
+
+// These are the usual blocks, except that some may have traded a separator with a protected member
+// for one that has none.
+pub spec fn Survey.gives<Node: Key + Copy>(self, found: [Block<Node>], protected: [Node]) -> Bool {
+  found.size == @usual.size and every at, block in @usual {
+    is_named_but_for_separator(block, @names, found[at])
+      and (is_named(block, @names, found[at])
+        or (block.separator is some(before)
+          and (any node in before { @names.get(node) is some(name) and protected.has(name) })
+          and found[at].separator is some(after)
+          and share_no_node(after, protected)))
+  }
 }
 
 // Node i of the network is names[i].
@@ -122,12 +160,19 @@ spec fn are_numbered<Node: Key + Copy>(
 }
 
 spec fn is_named<Node: Key + Copy>(block: Block<Int>, names: [Node], named: Block<Node>) -> Bool {
+  is_named_but_for_separator(block, names, named) and match block.separator {
+    some(cut) => named.separator is some(named_cut) and is_renaming(cut, names, named_cut)
+    none => named.separator is none
+  }
+}
+
+spec fn is_named_but_for_separator<Node: Key + Copy>(
+  block: Block<Int>,
+  names: [Node],
+  named: Block<Node>,
+) -> Bool {
   is_renaming(block.members, names, named.members)
     and (named.connectivity, named.parent, named.depth)
       == (block.connectivity, block.parent, block.depth)
     and named.children == block.children
-    and match block.separator {
-      some(cut) => named.separator is some(named_cut) and is_renaming(cut, names, named_cut)
-      none => named.separator is none
-    }
 }

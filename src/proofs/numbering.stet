@@ -157,3 +157,20 @@ proof fn protected_alike<Node: Key + Copy>(
     }
   }
 }
+
+proof fn usual_alike<Node: Key + Copy>(
+  surveyed: Survey<Node>,
+  is_protected: [Bool],
+  protected: [Node],
+  numbered: [Block<Int>],
+  found: [Block<Node>],
+) {
+  require are_flags_for(is_protected, protected, surveyed.names)
+  require found.size == numbered.size == surveyed.usual.size
+  require every at, block in numbered { is_named(block, surveyed.names, found[at]) }
+  require every at, block in numbered {
+    is_protected_form(block, surveyed.usual[at], surveyed.network, is_protected)
+  }
+
+  claim surveyed.gives(found, protected)
+}
