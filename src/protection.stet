@@ -108,13 +108,15 @@ fn better_separator(
   }
 
   Block { members, connectivity, separator, .. } = block
-  if not (try separator).any(node => is_protected[node]) { return none }
+  unwanted = try (try separator).first_where(node => is_protected[node])
 
   piece = network.among(members, edit positions)
   prove stands_for(piece, members, network.links())
   proof piece_is_as_tough(piece, block, network)
   flags = members.map(member => is_protected[member])
-  seed = flags.find(true) else panic("a separator is made of members")
+  seed = members.partition_point(member => member < unwanted)
+  prove members.has(unwanted)
+  prove members.get(seed) == unwanted
   found = search_from(piece, connectivity, seed, flags)
   better = found.map(nodes => renamed(nodes, members))
   proof if found is not none {
