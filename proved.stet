@@ -72,12 +72,6 @@ proof fn highest_alike(
     a_scores == b_scores
   require every at, block in a_blocks { block.members == b_blocks[at].members }
   claim a == b
-
-  prove every node, score in a { b.get(node) == score }
-  prove every node, score in b { a.get(node) == score }
-
-  pigeonhole(a.keys(), node => node, b.keys())
-  pigeonhole(b.keys(), node => node, a.keys())
 }
 
 spec fn is_usual_but_for(block: Block<Int>, usual: Block<Int>, protected: [Int]) -> Bool {

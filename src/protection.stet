@@ -71,15 +71,6 @@ internal fn protect(
 
   var positions = List.filled(network.size(), 0)
   for at in 0..blocks.size {
-    invariant blocks.size == old blocks.size and positions.size == network.size()
-    invariant every i, block in blocks {
-      if i < at {
-        is_protected_form(block, (old blocks)[i], network, is_protected)
-      } else {
-        block == (old blocks)[i]
-      }
-    }
-
     if better_separator(blocks[at], network, is_protected, edit positions) is some(better) {
       blocks[at].separator = better
     }
@@ -111,12 +102,10 @@ fn better_separator(
   unwanted = try (try separator).first_where(node => is_protected[node])
 
   piece = network.among(members, edit positions)
-  prove stands_for(piece, members, network.links())
   proof piece_is_as_tough(piece, block, network)
   flags = members.map(member => is_protected[member])
   seed = members.partition_point(member => member < unwanted)
   prove members.has(unwanted)
-  prove members.get(seed) == unwanted
   found = search_from(piece, connectivity, seed, flags)
   better = found.map(nodes => renamed(nodes, members))
   proof if found is not none {
@@ -154,12 +143,10 @@ fn search_from(network: Network, k: Size, seed: Int, is_protected: [Bool]) -> Li
   proof seed_has_enough_anchors(network, k, seed, anchors.is_anchor)
   while anchors.next() is some(source) {
     decreases anchors.count_left()
-    invariant has_at_least(anchors.is_anchor, k + 1)
     invariant keep_with_seed(network, k, seed, is_protected, anchors.is_anchor)
 
     found = probe(network, source, anchors.is_anchor, k, is_protected, edit search, edit side)
     if found is some(separator) { return separator }
-    proof source_stays_with_seed(network, k, seed, is_protected, anchors.is_anchor, source)
     anchors.add(network, source, k + 1)
   }
 

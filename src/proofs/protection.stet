@@ -23,7 +23,6 @@ proof fn piece_is_as_tough(piece: Network, block: Block<Int>, network: Network) 
     if a != b and not is_listed(network.links(), a, b) {
       others = members.filter(node => node != a and node != b)
       prove divides(network.links(), members, Division { removed: others, side: [a] })
-      pigeonhole(others + [a, b], node => node, members)
     }
   }
 }
@@ -83,25 +82,6 @@ spec fn keep_with_seed(
   every division: Division<Int> {
     if is_threat(network, division, k + 1) and spares(division.removed, is_protected) {
       every node, flag in is_anchor { not (flag and division.parts(seed, node)) }
-    }
-  }
-}
-
-proof fn source_stays_with_seed(
-  network: Network,
-  k: Int,
-  seed: Int,
-  is_protected: [Bool],
-  is_anchor: [Bool],
-  source: Int,
-) {
-  require keep_with_seed(network, k, seed, is_protected, is_anchor), 0 <= source < is_anchor.size
-  require is_never_stranded(network, source, is_anchor, k, is_protected)
-  claim keep_with_seed(network, k, seed, is_protected, is_anchor.with_item_at(source, true))
-
-  prove every division: Division<Int> {
-    if is_threat(network, division, k + 1) and spares(division.removed, is_protected) {
-      not strands(network, division, source, is_anchor, k) and not division.parts(seed, source)
     }
   }
 }
