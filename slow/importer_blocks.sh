@@ -50,7 +50,9 @@ fn pair<Node: Key + Copy + Owned>(a: Node, b: Node) -> Hierarchy<Node> {
     }
   }
 
-  cohesion.find_blocks([(a, b)])
+  claim every block in result.blocks { block.spares_if_it_can([(a, b)], [b]) }
+
+  cohesion.find_blocks([(a, b)], protected: [b])
 }
 
 fn level<Node: Key + Copy + Owned>(a: Node, b: Node) -> Int { pair(a, b).levels[a] }

@@ -1,7 +1,7 @@
 #!/bin/sh
 # Adds the package to a new program, as a user would, and checks that the program can be released.
-# The package's own proofs don't show that. The scripts in slow/ do the same for programs whose own
-# claims rest on the package's.
+# The package's own proofs don't show that. The other importer scripts, here and in slow/, do the
+# same for programs whose own claims rest on the package's.
 set -eu
 
 package=$PWD
