@@ -28,6 +28,7 @@
 12. Protecting members changes nothing but separators. The blocks, their order, their
     connectivities, and each node's level and depth are the same as without the list.
 13. With no protected members, every answer is the one that a call without the list gets.
+14. A block's separator only has a protected member if each of its smallest separators has one.
 
 ## Other rules
 - A network with no nodes has one empty block. It, and a network of one node, has connectivity 0 and
@@ -38,10 +39,6 @@
 - A block's children are sorted by their members, compared in the order of first mention.
 - If a block has several smallest separators, the same input always gets the same one, but links in
   another order may get another. The groups themselves don't depend on that order.
-- A block's separator has no protected member if any of its smallest separators has none. If the one
-  that it gets without the list has none, it keeps that one.
-- The order of the protected members, repeats, and names that aren't in the network make no
-  difference. The list adds no node, and doesn't count as a first mention.
 - About 100,000 nodes is enough for finding the blocks of a clustered network. A network that takes
   seconds without protected members takes seconds with them.
 - Asking for a small group's weak spots doesn't take a pass over the whole network, even if it has a

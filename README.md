@@ -76,6 +76,33 @@ To add it to your program, run `stet add PATH_TO_THIS_FOLDER local/cohesion`. It
 | `parent`, `children` | Positions in `blocks` |
 | `depth` | How many blocks it's nested in |
 
+## Protected members
+Some members are safe from loss, such as a head office, so a separator that names one gives you nothing to act on. List them as `protected`, and each block gets a smallest separator that leaves them out, if it has one:
+
+```stet
+import local/cohesion
+
+fn main() {
+  links: List<(Text, Text)> = [
+    ("HQ", "North"),
+    ("North", "Depot"),
+    ("Depot", "South"),
+    ("South", "HQ"),
+  ]
+  found = cohesion.find_blocks(links, protected: ["HQ"])
+  if found.blocks[0].separator is some(nodes) { Console.print("Split by {nodes.join(" and ")}") }
+}
+```
+```text
+Split by North and South
+```
+
+Only separators change. The blocks, their order and their connectivities stay the same, and a protected member is still in its blocks, with its level and its depth. If the separator that a block gets without the list has no protected member, the block keeps it. Otherwise any that would do may be chosen, but the same input always gets the same one.
+
+**A separator can still have a protected member,** if every smallest separator of its block has one, as in a star whose hub is protected. The block then keeps the separator that it gets without the list. So if you see one there, the block can't be split by losing that few members unless a protected one is among them.
+
+The list's order and its repeats don't matter. A name that isn't in the network is ignored, and the list doesn't count as a first mention. `find_weak_spots` takes no such list.
+
 ## A group's weak spots
 A block names just one smallest separator. `find_weak_spots` gives all of them, and says who would be lost with each:
 
@@ -145,7 +172,7 @@ A group whose members are all linked to each other, or that has one member or no
 A small group can have a billion weak spots, so at most 10,000 are listed. To change that, write `find_weak_spots(index, group, limit: 100)`. The limit may be 0. If there are more, exactly that many are listed, and `is_complete` is false. **The worst may then be missing,** since the ones that are listed are just the first that were found. The same input always gets the same ones. The connectivity and the key members are exact whatever the limit.
 
 ## What's proved
-These hold for any links:
+These hold for any links, and any protected members:
 - A call always ends, and never panics, unless it runs out of memory.
 - A block with connectivity k stays connected after any fewer than k of its nodes are removed.
 - Its separator has k of its members and really splits it. It only lacks one if all its members are linked to each other.
@@ -155,6 +182,8 @@ These hold for any links:
 - A block is as large as it can be: adding any nodes to it would lower its connectivity. No two blocks have the same members.
 - All the blocks of one depth come before those of the next, and in the order of their parents.
 - A node's level and depth are the highest among the blocks that have it.
+- A block's separator only has a protected member if each of its smallest separators has one.
+- Protecting members changes nothing but separators. One only changes if it had a protected member, and then it has none, so an empty list changes nothing. This comparison of two calls is in proved.stet, for nodes that are Ints.
 
 These hold for any group and any limit:
 - The connectivity is exact, by the same rule as a block's.
@@ -164,7 +193,7 @@ These hold for any group and any limit:
 - A member is a key member exactly when some smallest separator has it, and is listed once.
 - A block that's asked about as a group gets its own connectivity, and a complete list has its own separator. This one is in proved.stet, for nodes that are Ints.
 
-The claims are in cohesion.stet, and src/groups.stet and src/weak_spots.stet define their terms. They cover the search for paths and cuts too, so nothing rests on a check at run time.
+The claims are in cohesion.stet, and src/groups.stet, src/blocks.stet, src/numbering.stet and src/weak_spots.stet define their terms. They cover the search for paths and cuts too, so nothing rests on a check at run time.
 
 The proofs are run for nodes that are Ints or Texts, and take Stet's standard library as correct. They don't say how long a call takes.
 
@@ -174,8 +203,9 @@ The proofs are run for nodes that are Ints or Texts, and take Stet's standard li
 - The order of a block's members, its separator and its children, and of `levels` and `depths`. Also that `children` has no repeats.
 - The order of the members in a weak spot and of the key members, and how ties are settled: which side stays, and which of two sides or weak spots comes first.
 - That the order of the links doesn't change the groups, or a group's weak spots.
+- That the order of the protected members, repeats and names that aren't in the network don't affect which separator is chosen.
 - That the examples above print what's shown, and that the first prints the right tree for other links.
-- That a program which adds the package can be proved and released, with nodes of several types and claims of its own. The claims are tried by the scripts in slow/, which are run by hand.
+- That a program which adds the package can be proved and released, with nodes of several types and claims of its own. The scripts in test/ try such claims for nodes that are Ints. Those in slow/, which are run by hand, add other types and `claim terminates`.
 - That groups which can only be cut off one after another don't each take a pass over the network, and that asking about a small group doesn't either.
 
 The tests also compare the blocks and the smallest separators with a model that tries every set of nodes, on all networks of up to 5 nodes and on random ones of up to 12. Larger ones get lighter checks.
@@ -197,6 +227,17 @@ These times are from test/large.stet with the argument 200000, on one core. That
 **Clustered networks are the slowest for their size, and 100,000 nodes is about their practical limit.** In the last row, random points in a unit square are linked if they're within 0.0065 of each other. At that many links for each node, the time grows faster than the size: 3 s for 15,000 points, 45 s for 100,000, and nearly three minutes for 200,000. Large groups that are held by many links cost more still. A row of cliques of 30, each linked to the next ten, takes a minute and a half for 60,000 nodes.
 
 A block with connectivity k takes up to k²/2 searches for k paths, besides at most one for each member. So a connectivity in the hundreds is costly too, even in a small network.
+
+### Protected members
+A block whose separator has a protected member takes one more search, with at most one search for paths from each member. Other blocks take none. These times are from test/protected.stet with the argument 200000, on one core. With everyone protected, each of those searches runs to its end.
+
+| Network | Nodes | With none protected | With half | With all |
+|-|-:|-:|-:|-:|
+| A ring | 200,000 | 0.2 s | 0.2 s | 0.3 s |
+| A grid | 200,000 | 0.2 s | 0.5 s | 0.6 s |
+| Overlapping teams | 266,000 | 5 s | 4 s | 5 s |
+| Random, sparse | 200,000 | 5 s | 7 s | 9 s |
+| Points in a square, linked to those nearby | 100,000 | 38 s | 42 s | 44 s |
 
 ### Weak spots
 These times are from test/weak_spots.stet, with no argument and with 30000, on one core. They include indexing the links, and use the default limit unless they give another.
