@@ -172,8 +172,9 @@ A group whose members are all linked to each other, or that has one member or no
 A small group can have a billion weak spots, so at most 10,000 are listed. To change that, write `find_weak_spots(index, group, limit: 100)`. The limit may be 0. If there are more, exactly that many are listed, and `is_complete` is false. **The worst may then be missing,** since the ones that are listed are just the first that were found. The same input always gets the same ones. The connectivity and the key members are exact whatever the limit.
 
 ## What's proved
-These hold for any links, and any protected members:
-- A call always ends, and never panics, unless it runs out of memory.
+The proofs are for nodes that are Ints or Texts, and take Stet's standard library as correct. Every call ends, and never panics, unless it runs out of memory. Nothing is proved about how long it takes.
+
+These hold for the blocks of any network, whoever is protected:
 - A block with connectivity k stays connected after any fewer than k of its nodes are removed.
 - Its separator has k of its members and really splits it. It only lacks one if all its members are linked to each other.
 - The first block has every node. Each other block is inside its parent, and is strictly tougher.
@@ -183,21 +184,21 @@ These hold for any links, and any protected members:
 - All the blocks of one depth come before those of the next, and in the order of their parents.
 - A node's level and depth are the highest among the blocks that have it.
 - A block's separator only has a protected member if each of its smallest separators has one.
-- Protecting members changes nothing but separators. One only changes if it had a protected member, and then it has none, so an empty list changes nothing. This comparison of two calls is in proved.stet, for nodes that are Ints.
 
-These hold for any group and any limit:
+These hold for the weak spots of any group, whatever the limit:
 - The connectivity is exact, by the same rule as a block's.
 - Each weak spot has exactly that many members. Removing them leaves exactly the sides that it lists and one more, which is no smaller than any of those. Each side is connected in itself, and no link joins two of them. `cut_off_count` is right, and larger sides come first.
-- No weak spot is listed twice, and none comes after one that cuts off fewer members.
+- No weak spot is listed twice, and those that cut off more members come first. But an incomplete list may lack the worst.
 - The list is marked complete exactly when it misses no smallest separator. It's never longer than the limit, and is only incomplete if it has reached it.
 - A member is a key member exactly when some smallest separator has it, and is listed once.
-- A block that's asked about as a group gets its own connectivity, and a complete list has its own separator. This one is in proved.stet, for nodes that are Ints.
 
-The claims are in cohesion.stet, and src/groups.stet, src/blocks.stet, src/numbering.stet and src/weak_spots.stet define their terms. They cover the search for paths and cuts too, so nothing rests on a check at run time.
+These compare two calls, and are only proved for nodes that are Ints:
+- Protecting members changes nothing but separators. A separator is only replaced if it has a protected member, and its replacement has none.
+- If you ask for a block's weak spots, you get the same connectivity, and a complete list includes the block's separator. This is proved for blocks that were found without `nodes` or `protected`.
 
-The proofs are run for nodes that are Ints or Texts, and take Stet's standard library as correct. They don't say how long a call takes.
+The claims are in cohesion.stet and proved.stet, and src/groups.stet, src/blocks.stet, src/numbering.stet and src/weak_spots.stet define their terms. They cover the search for paths and cuts too, so nothing rests on a check at run time.
 
-`stet add` still reports unproved guards and loops that may not terminate, since it counts them without reading the claims. The first rule above covers them all, and `stet prove deps` proves it and the others again in your own project. Your own claims can build on them, which takes a minute or two to prove the first time. Write `claim never panics` and `claim terminates` on a function that calls the package, since a release with `must not panic` or `must terminate` over that call is refused.
+`stet add` still reports unproved guards and loops that may not terminate, since it counts them without reading the claims. The proofs above rule those out, and `stet prove deps` runs them again in your own project. Your own claims can build on the package's, which takes a minute or two to prove the first time. Write `claim never panics` and `claim terminates` on a function that calls the package, since a release with `must not panic` or `must terminate` over that call is refused.
 
 ## What's only tested
 - The order of a block's members, its separator and its children, and of `levels` and `depths`. Also that `children` has no repeats.
@@ -206,7 +207,8 @@ The proofs are run for nodes that are Ints or Texts, and take Stet's standard li
 - That the order of the protected members, repeats and names that aren't in the network don't affect which separator is chosen.
 - That the examples above print what's shown, and that the first prints the right tree for other links.
 - That a program which adds the package can be proved and released, with nodes of several types and claims of its own. The scripts in test/ try such claims for nodes that are Ints. Those in slow/, which are run by hand, add other types and `claim terminates`.
-- That groups which can only be cut off one after another don't each take a pass over the network, and that asking about a small group doesn't either.
+- That asking about a small group doesn't take a pass over the network.
+- That groups which can only be cut off one after another don't each take such a pass. **This doesn't hold for every network:** REVIEWS.md has one of 80,000 nodes that takes six minutes.
 
 The tests also compare the blocks and the smallest separators with a model that tries every set of nodes, on all networks of up to 5 nodes and on random ones of up to 12. Larger ones get lighter checks.
 
