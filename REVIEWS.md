@@ -1,5 +1,43 @@
 # Reviews
 
+## 2027-01-09, a second review, at 0823859
+The code is the same as in the review below, whose bug is still open. There's one more bug, which is also about time, and also slows `find_weak_spots`. I found no wrong answer and no panic.
+
+### Bug: a few large teams that hang on a few links take minutes
+**Input.** The nodes are Ints, and nobody is protected. Five teams of s members stand in a ring.
+- For each i from 0 to 4, with a = i × s, there's the team a to a + s - 1.
+- With z as the last member of the next team, a is linked to z, and a + 1 to z - 1. The first team follows the last.
+
+Call `find_blocks`, or ask for the weak spots of the group 0 to 5s - 1.
+
+**Right answer.** The connectivity is 4, with 160 weak spots and 20 key members. There are six blocks: the whole network and each team. That should take seconds, since NOTES.md says, "A group of a few thousand members with a low connectivity takes seconds, however dense it is." README.md's warning about a connectivity in the hundreds doesn't explain it. With s = 1,000, add a member 5000 who is linked to 10, 11, 12 and 13. The connectivity is still 4 and the teams are the same, but the weak spots take 0.4 s, and the blocks 0.7 s.
+
+**What it did.** Those counts are right, but teams that are twice as large take eight to eleven times as long:
+
+| s | Members | Links | Weak spots | Blocks |
+|-:|-:|-:|-:|-:|
+| 250 | 1,250 | 155,635 | 1.4 s | 1.4 s |
+| 500 | 2,500 | 623,760 | 11 s | 11 s |
+| 1,000 | 5,000 | 2,497,510 | 122 s | 120 s |
+
+With s = 1,000, a limit of 0 took 125 s, and the blocks took 99 s with the links shuffled. Nor does it need a ring. Two teams of 2,500 that are joined by three separate links took 175 s for their 8 weak spots, and 1 s with one more member who has three links.
+
+### For the owner to decide
+README.md names both of these gaps, so I don't count them as bugs. But its figures could mislead a user.
+
+1. **Weak spots take seven times the memory when the nodes are Texts.** A path of 30,000 members, which README.md gives as the practical limit, took 0.9 GB as Ints, much as it says. With names like "member.123@example.org", it took 6.5 GB at the default limit, and a path of 10,000 took 1.4 GB. README.md's examples use Texts, and it doesn't say that its figure is for Ints. Is that much acceptable?
+2. **The blocks of a clustered network can take a minute at a tenth of the limit of 100,000 nodes.** Take 100 teams of 100, and move one end of 2% of the links to a random node, as NetworkX's `relaxed_caveman_graph(100, 100, 0.02, seed=1)` does. That took 61 s. With 2,000 teams of 30 and 5% moved, it took 86 s. Should the limit depend on the teams' size?
+
+### What I tried
+All of it went through built programs that add the package.
+- The last review's solver stopped at 25 nodes, so I compared 300 networks of up to 300 nodes with one that's built on NetworkX's minimum cuts. All 8,890 blocks agreed, with their order, levels and depths.
+- The weak spots of 3,650 of those blocks, with their members shuffled, against a full search. The longest list had 7,926. Sides, ties, key members and the protected separators were right, with room for all the weak spots, for exactly all, and for half.
+- The time for blocks on about 55 networks of up to 100,000 nodes, such as lattices, small worlds, wheels, data centers and teams with moved links. Only the last of those took over 20 s.
+- The time for weak spots on about 35 groups of 3,000 to 5,000 members, many of them dense, which found the bug. Those without large teams took at most 16 s.
+- On 31 networks, protecting just the hubs, all but the least linked, 99% and everyone. That took at most three times as long.
+- Nodes that are optionals, tuples, lists, arrays, variants, Chars, u8s, u64s and i128s. Ints that differ only in their high bits were no slower.
+- Sixteen tasks that shared one index, which got the same answers as they did one at a time.
+
 ## 2027-01-09, at 0f58d71
 There's one bug, in how long `find_blocks` takes. I found no wrong answer and no panic.
 
