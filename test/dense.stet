@@ -1,0 +1,94 @@
+// Runs groups of a few large teams through the package. They have millions of links but hang on a
+// few, and each call has ten seconds.
+
+import cohesion { Block, WeakSpotReport }
+import random
+import ./large { Links, add_clique }
+import ./weak_spots { check, from_to }
+
+pub fn in_ten_seconds<Answer>(name: Str, call: fn() -> Answer) -> Answer {
+  start = Clock.monotonic()
+  answer = call()
+  time = Clock.monotonic() - start
+  Console.print("{name}: {time.ms()} ms")
+  check(name, "it took too long", time < 10s)
+  answer
+}
+
+pub fn blocks_of(name: Str, links: Links, protected: [Int] = []) -> List<Block<Int>> {
+  in_ten_seconds("blocks of {name}", () => cohesion.find_blocks(links, protected: protected).blocks)
+}
+
+fn weak_spots_of(name: Str, links: Links, size: Int, limit: Size = 10_000) -> WeakSpotReport<Int> {
+  in_ten_seconds("weak spots of {name}", () => {
+    cohesion.find_weak_spots(cohesion.index_links(links), from_to(0, size - 1), limit)
+  })
+}
+
+pub fn shuffled(take links: Links) -> Links {
+  var rng = random.new(7)
+  rng.shuffle(edit links)
+  links
+}
+
+// The blocks are the whole network and its children, which are the teams, in any order.
+pub fn check_teams(name: Str, blocks: [Block<Int>], connectivity: Int, teams: [List<Int>]) {
+  check(name, "the connectivity", blocks[0].connectivity == connectivity)
+  check(name, "the groups", blocks[1..].map(block => block.members.sorted()).sorted() == teams)
+  for team in blocks[1..] {
+    is_right = team.connectivity == team.members.size - 1 and team.separator is none
+    check(name, "a team", is_right and team.parent == 0)
+  }
+}
+
+fn ring_of_teams() {
+  teams = List.filled_by(5, i => from_to(1000 * i, 1000 * i + 999))
+  var links = Links()
+  for i, team in teams {
+    add_clique(edit links, team)
+    z = teams[(i + 1) % 5][999]
+    links.extend([(team[0], z), (team[1], z - 1)])
+  }
+
+  check_teams("five teams", blocks_of("five teams", links), 4, teams)
+  check_teams("five teams", blocks_of("five teams, shuffled", shuffled(links)), 4, teams)
+
+  key_members = teams.flat_map(team => team[..2] + team[998..])
+  report = weak_spots_of("five teams", links, 5000)
+  check("five teams", "the connectivity", report.connectivity == 4)
+  check("five teams", "the list", report.weak_spots.size == 160 and report.is_complete)
+  check("five teams", "the key members", report.key_members == key_members)
+  worst = report.weak_spots[0]
+  check("five teams", "the worst", worst.separator == [0, 1, 3998, 3999])
+  check("five teams", "who is cut off", worst.cut_off == [from_to(1000, 2999)])
+
+  unlisted = weak_spots_of("five teams, with a limit of 0", links, 5000, limit: 0)
+  expected = WeakSpotReport { connectivity: 4, key_members, is_complete: false }
+  check("five teams", "a limit of 0", unlisted == expected)
+
+  exposed: List<Int> = [0, 1, 2000, 2001]
+  protected = from_to(0, 4999).filter(member => not exposed.has(member))
+  blocks = blocks_of("five teams, protected", links, protected)
+  check_teams("five teams", blocks, 4, teams)
+  check("five teams", "the separator", (blocks[0].separator else []).sorted() == exposed)
+}
+
+fn two_teams() {
+  teams = List.filled_by(2, i => from_to(2000 * i, 2000 * i + 1999))
+  var links = Links()
+  for team in teams { add_clique(edit links, team) }
+  links.extend([(0, 3999), (1, 3998), (2, 3997)])
+  check_teams("two teams", blocks_of("two teams", links), 3, teams)
+
+  report = weak_spots_of("two teams", links, 4000)
+  spots = report.weak_spots.map(spot => (spot.separator, spot.cut_off_count))
+  check("two teams", "the list", spots.size == 8 and report.is_complete)
+  check("two teams", "the key members", report.key_members == [0, 1, 2, 3997, 3998, 3999])
+  check("two teams", "the worst", spots[0] == ([0, 1, 3997], 1998))
+  check("two teams", "the mildest", spots[6..] == [([0, 1, 2], 1997), ([3997, 3998, 3999], 1997)])
+}
+
+fn main() {
+  ring_of_teams()
+  two_teams()
+}
