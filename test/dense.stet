@@ -88,7 +88,49 @@ fn two_teams() {
   check("two teams", "the mildest", spots[6..] == [([0, 1, 2], 1997), ([3997, 3998, 3999], 1997)])
 }
 
+// Links each two members, or a random half of those pairs, or each even member to each odd one.
+fn add_dense_team(edit links: Links, team: [Int], edit rng: random.Rng) {
+  var pairs = Links()
+  add_clique(edit pairs, team)
+  links.append(match rng.below(3) {
+    0 => pairs
+    1 => pairs.filter(_ => rng.below(2) == 0)
+    else => pairs.filter(((a, b)) => a % 2 != b % 2)
+  })
+}
+
+// Draws a row of large teams, with a smaller one at its end. Each is joined to the next by separate
+// links: either a few, or so many that finding them says little about the connectivity.
+fn any_dense_group(seed: Int) {
+  var rng = random.new(seed), links = Links(), size = 0, key_members = List<Int>(), weak_joints = 0
+  few = rng.between(1, 8)
+  large_teams = rng.between(2, 5)
+  for i in 0..large_teams {
+    team = List.filled_by(rng.between(3000, 5000) / large_teams, j => size + j)
+    add_dense_team(edit links, team, edit rng)
+    size += team.size
+
+    is_weak = i == large_teams - 1 or rng.below(3) == 0
+    links.extend(List.filled_by(if is_weak { few } else { 250 }, j => (size - 1 - j, size + j)))
+    if is_weak {
+      key_members.extend(from_to(size - few, size + few - 1))
+      weak_joints += 1
+    }
+  }
+
+  last = size + rng.between(200, 600)
+  add_clique(edit links, from_to(size, last))
+  name = "dense group {seed}"
+  report = weak_spots_of(name, shuffled(links), last + 1)
+  check(name, "the connectivity", report.connectivity == few)
+  check(name, "the key members", report.key_members == key_members)
+
+  // A weak spot has one end of each link in a weak joint.
+  check(name, "the list", report.weak_spots.size == weak_joints << few and report.is_complete)
+}
+
 fn main() {
   ring_of_teams()
   two_teams()
+  for seed in 0..10 { any_dense_group(seed) }
 }
