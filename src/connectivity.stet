@@ -4,31 +4,64 @@
 // far leaves them on different sides. A few seeds are shown to be inseparable pair by pair, and
 // become anchors. Then each other node joins them, by a fan to the anchors that's too wide for such
 // a separator to block. Whenever a fan is too narrow, its bottleneck is a better separator.
+//
+// Each pair of seeds can take a pass over the links, and there are as many seeds as the best
+// separator has nodes. So a dense network is first thinned, in case it has a small separator.
 
 part proofs/connectivity
 
 import ./anchors { Anchors }
 import ./divisions {
-  Division, has_at_least, is_complete, is_separator, is_tied, splits, stay_together, stays_with,
-  withstands,
+  Division, has_at_least, is_complete, is_separator, is_tied, splits, splits_alike, stay_together,
+  stays_with, withstands,
 }
 import ./fans { Cut, FanSearch, count_targets, has_direct_fan }
 import ./groups { one_is_left }
 import ./network { Network, is_rising }
+import ./thinning { thinned }
 
 // `separator` is none if all the nodes are linked to each other.
 pub data Weakness { connectivity: Size, separator: List<Int>? }
 
+// The separator is real. It's also a smallest one, unless it has at most `floor` nodes.
+pub spec fn Weakness.is_right(self, network: Network, floor: Int) -> Bool {
+  @connectivity < max(network.size(), 1)
+    and (@connectivity <= floor or withstands(network, @connectivity))
+    and match @separator {
+      some(nodes) =>
+        is_rising(nodes) and nodes.size == @connectivity and is_separator(network, nodes)
+      none => @connectivity == max(network.size() - 1, 0) and is_complete(network)
+    }
+}
+
 // Returns the network's connectivity, and a separator of that size. But a separator with at most
 // `floor` nodes ends the search, so a connectivity that's no more than that may be too high.
-pub fn weakness(network: Network, floor: Int) -> Weakness {
-  claim result.connectivity < max(network.size(), 1)
-  claim if result.separator is some(nodes) { is_rising(nodes) }
-  claim result.connectivity <= floor or withstands(network, result.connectivity)
-  claim match result.separator {
-    some(nodes) => nodes.size == result.connectivity and is_separator(network, nodes)
-    none => result.connectivity == max(network.size() - 1, 0) and is_complete(network)
+pub fn weakness(network: Network, floor: Size) -> Weakness {
+  claim result.is_right(network, floor)
+
+  fewest = network.neighbors.map(row => row.size).min() else 0
+  if floor < fewest < network.size() - 1 {
+    // A thinned network has about 2k links at each node, which only pays if that's under half.
+    most = network.count_link_ends() / network.size() / 4
+    prove most <= network.size() / 4
+    var k = floor + 4
+    while k < most {
+      decreases most - k
+
+      thin = thinned(network, k)
+      found = weakness_as_given(thin, floor)
+      proof splits_alike(thin, network, k)
+      if found.connectivity <= k { return found }
+      k *= 2
+    }
   }
+
+  weakness_as_given(network, floor)
+}
+
+// Does the same, without thinning the network.
+fn weakness_as_given(network: Network, floor: Size) -> Weakness {
+  claim result.is_right(network, floor)
 
   least_linked = network.neighbors.find_min_by(row => row.size)
     else return Weakness { connectivity: 0, separator: none }
@@ -56,12 +89,19 @@ fn shrink(network: Network, edit best: Cut, floor: Int) {
 
   var search = FanSearch.new(network), anchors = Anchors.new(network)
   seeds = copy anchors.order[..best.separator.size]
-  for index, seed in seeds {
+  var index = 0
+
+  // A smaller separator needs fewer seeds.
+  while index < best.separator.size {
+    decreases seeds.size - index
+    invariant 0 <= index <= seeds.size
     invariant every node, flag in anchors.is_anchor { flag == seeds[..index].has(node) }
     invariant best.is_real(network) and best.separator.size <= seeds.size
 
     invariant search.is_ready(network)
       and stay_together(network, anchors.is_anchor, best.separator.size)
+
+    seed = seeds[index]
 
     // Only a separator with the seed in it can keep the seed from its neighbors, so a fan to those
     // is as good as paths to the seed itself.
@@ -80,12 +120,13 @@ fn shrink(network: Network, edit best: Cut, floor: Int) {
     }
 
     anchors.add(network, seed, best.separator.size)
+    index += 1
   }
 
-  proof count_targets(anchors.is_anchor, seeds)
+  proof count_targets(anchors.is_anchor, seeds[..index])
   while anchors.next() is some(node) {
     decreases anchors.count_left()
-    invariant best.is_real(network) and best.separator.size <= seeds.size
+    invariant best.is_real(network) and best.separator.size <= index
     invariant search.is_ready(network)
       and stay_together(network, anchors.is_anchor, best.separator.size)
 

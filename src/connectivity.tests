@@ -1,6 +1,6 @@
 import random
 import ../tests/model { Model, set_of }
-import ../tests/samples { any_links, clique, ring }
+import ../tests/samples { any_links, clique, random_links, ring }
 
 fn exact(size: Size, links: [(Int, Int)]) -> Weakness { weakness(Network.new(size, links), 0) }
 
@@ -45,4 +45,19 @@ test "it agrees with trying every set of nodes" (seed: u32) {
       expect expected == size - 1
     }
   }
+}
+
+// The networks above are too small to be thinned.
+test "two dense teams hang on as many members as there are links between them" (seed: u32) {
+  var rng = random.new(seed)
+  count = rng.between(0, 20)
+  floor = rng.between(0, 8)
+  team = random_links(edit rng, 60, 90)
+  joint: List<(Int, Int)> = List.filled_by(count, i => (i, 60 + i))
+  found = weakness(Network.new(120, team + team.map(((a, b)) => (60 + a, 60 + b)) + joint), floor)
+  expect count <= found.connectivity <= max(count, floor)
+
+  separator = found.separator else []
+  expect separator.size == found.connectivity
+  expect joint.all(((a, b)) => separator.has(a) or separator.has(b))
 }

@@ -93,6 +93,15 @@ pub spec fn split_alike(a: Network, b: Network, k: Int) -> Bool {
   }
 }
 
+pub proof fn splits_alike(thin: Network, network: Network, k: Int) {
+  require split_alike(thin, network, k)
+  claim every division: Division<Int> {
+    division.removed.size > k or splits(thin, division) == splits(network, division)
+  }
+
+  claim withstands(thin, k) == withstands(network, k)
+}
+
 // The division removes at most `k` nodes, and leaves this one on a side that has no target.
 pub spec fn strands(
   network: Network,

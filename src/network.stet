@@ -55,6 +55,21 @@ fn sort_without_repeats(edit nodes: List<Int>) {
 
 pub fn Network.size(self) -> Size { @neighbors.size }
 
+// Each link has two.
+pub fn Network.count_link_ends(self) -> Size {
+  claim result <= @size() * @size()
+
+  var count: Size = 0
+  for at, row in @neighbors {
+    invariant count <= at * @size()
+
+    proof pigeonhole_in_range(row, node => node, 0, @size())
+    count = min(count + row.size, Size.max_items())
+  }
+
+  count
+}
+
 pub fn Network.nodes(self) -> List<Int> {
   claim result == range_list(0, @size())
 

@@ -71,8 +71,8 @@ fn parts_around(network: Network, cuts: [Cut], floor: Size) -> List<List<Int>> {
   var is_shed = List.filled(network.size(), false), parts = List<List<Int>>()
   shed(network, cuts, floor, edit is_shed, edit parts)
 
-  var budget: Size = 0, at = 0
-  for row in network.neighbors { budget = min(budget + row.size, Size.max_items()) }
+  budget = network.count_link_ends()
+  var at = 0
   while at < parts.size {
     decreases network.size() - at
     invariant is_shedding(parts, is_shed, network, floor) and parts.size > 0

@@ -6,7 +6,7 @@ import ./bottlenecks { is_found }
 import ./connectivity { weakness }
 import ./divisions {
   Division, are_separators, is_clean, is_complete, is_in_a_separator, is_separator, is_side,
-  split_alike, splits, withstands,
+  split_alike, splits, splits_alike, withstands,
 }
 import ./groups {
   are_all_linked, divides, have_same_nodes, splits_with, is_whole_side, is_within, share_no_node,

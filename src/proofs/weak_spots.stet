@@ -161,15 +161,6 @@ proof fn two_are_left(network: Network, k: Int, separator: List<Int>?) {
   }
 }
 
-proof fn splits_alike(thin: Network, network: Network, k: Int) {
-  require split_alike(thin, network, k)
-  claim every division: Division<Int> {
-    division.removed.size > k or splits(thin, division) == splits(network, division)
-  }
-
-  claim withstands(thin, k) == withstands(network, k)
-}
-
 // The report has a weak spot for each separator within the limit, and no other.
 spec fn WeakSpotReport.describes<Node: Key + Copy>(
   self,
