@@ -114,6 +114,21 @@ test "a row of cliques, each linked to the next two, doesn't take a pass for eac
   expect passes <= 25
 }
 
+// Cutting off the last team leaves two of its members behind, and they still hold the next.
+test "a row of teams around a head office doesn't take a pass for each" {
+  office = List.filled_by(200, node => node)
+  teams = List.filled_by(1000, i => List.filled_by(5, j => 200 + 5 * i + j))
+  var links = clique(office) + teams.flat_map(team => clique(team))
+  for i, team in teams {
+    links.extend([(team[0], 2 * i % 200), (team[1], (2 * i + 1) % 200)])
+    if i > 0 { links.push((team[0], team[0] - 1)) }
+  }
+
+  (children, passes) = children_and_passes(5200, links)
+  expect children == [office] + teams
+  expect passes <= 25
+}
+
 test "groups that fall like dominoes are all found in a few passes" (seed: u32) {
   set_time_limit(120s)
   var rng = random.new(seed)
