@@ -1,6 +1,6 @@
 import random
 import ../tests/model { Model, set_of }
-import ../tests/samples { any_links, clique, dominoes, path }
+import ../tests/samples { any_links, clique, dominoes, path, tangled_dominoes }
 
 fn outline(size: Size, links: [(Int, Int)]) -> List<Text> {
   all_blocks(Network.new(size, links)).map(block => "{block.connectivity}: {block.members}")
@@ -86,7 +86,12 @@ test "no block is repeated, or could be larger" (seed: u32) {
 // the network's nodes, which is a measure of the time that doesn't depend on the machine.
 fn children_and_passes(size: Size, links: [(Int, Int)]) -> (List<List<Int>>, Int) {
   network = Network.new(size, links)
-  floor = weakness(network, 0).connectivity
+  groups_and_passes(network, weakness(network, 0).connectivity)
+}
+
+// Does the same for the groups whose connectivity is above any floor.
+fn groups_and_passes(network: Network, floor: Size) -> (List<List<Int>>, Int) {
+  size = network.size()
   var children = List<List<Int>>(), pending: List<List<Int>> = [network.nodes()]
   var positions = List.filled(size, 0), nodes_read = 0
   while pending.pop() is some(members) {
@@ -135,5 +140,15 @@ test "groups that fall like dominoes are all found in a few passes" (seed: u32) 
   sample = dominoes(edit rng, 200)
   (children, passes) = children_and_passes(sample.size, sample.links)
   expect children == sample.groups
+  expect passes <= 25
+}
+
+test "dominoes are found in a few passes, however they're linked to a core" (seed: u32) {
+  set_time_limit(120s)
+  var rng = random.new(seed)
+  floor = rng.between(1, 4)
+  sample = tangled_dominoes(edit rng, 300, floor)
+  (groups, passes) = groups_and_passes(Network.new(sample.size, sample.links), floor)
+  expect groups == sample.groups
   expect passes <= 25
 }

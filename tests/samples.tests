@@ -102,3 +102,53 @@ pub fn dominoes(edit rng: random.Rng, count: Int) -> Dominoes {
 
   Dominoes { size, links, groups: if core_size > 0 { [core] + row } else { row } }
 }
+
+// A core that's tougher than any floor up to 4: a large team, a loose network, or one with hubs.
+fn any_core(edit rng: random.Rng) -> Dominoes {
+  kind = rng.below(3)
+  size = if kind == 0 { rng.between(10, 120) } else { rng.between(500, 1500) }
+  core = List.filled_by(size, node => node)
+  var links = if kind == 0 { clique(core) } else { ring(size, 3) }
+  for node in core {
+    links.push((node, rng.below(if kind == 2 { 1 + rng.below(30) } else { size })))
+  }
+
+  Dominoes { size, links, groups: [core] }
+}
+
+// A core and a row of groups, which are the only ones with a connectivity above `floor`. That many
+// members of each group have links back: one to the group before, and the rest to the core or to a
+// recent group. A member can have several, so a cut may leave some of its group behind. The groups
+// are teams or thick rings, and a few are much larger than the others.
+pub fn tangled_dominoes(edit rng: random.Rng, count: Int, floor: Int) -> Dominoes {
+  core = any_core(edit rng)
+  var size = core.size, links = copy core.links, groups = copy core.groups
+  percent_to_core = rng.between(50, 100)
+  for _ in 0..count {
+    group =
+      List.filled_by(floor + rng.between(3, if rng.below(50) == 0 { 60 } else { 6 }), j => size + j)
+    links.append(
+      if group.size < 12 {
+        clique(group)
+      } else {
+        ring(group.size, 3).map(((a, b)) => (group[a], group[b]))
+      }
+    )
+
+    // The nth of those members has at most n links back, or they would toughen the core.
+    links.push((group[floor - 1], size - 1))
+    for at in 0..floor {
+      for _ in Int(at == floor - 1)..rng.between(1, at + 1) {
+        is_to_core = rng.below(100) < percent_to_core
+        links.push(
+          (group[at], if is_to_core { rng.below(core.size) } else { size - 1 - rng.below(10) })
+        )
+      }
+    }
+
+    size += group.size
+    groups.push(group)
+  }
+
+  Dominoes { size, links, groups }
+}
