@@ -100,6 +100,7 @@ internal fn FanSearch.find_bottleneck(
     none => is_tied(network, source, is_target, wanted)
     some(cut) => cut.blocks(network, source, is_target)
       and cut.is_tight(network)
+      and (every node in cut.side { node == source or network.has_links(node) })
       and cut.separator.size < wanted
       and (cut.is_real(network) or not has_at_least(is_target, wanted))
       and is_tied(network, source, is_target, cut.separator.size)
@@ -133,6 +134,7 @@ internal fn FanSearch.widen(
     none => @flow.ends.size >= wanted
     some(cut) => cut.blocks(network, source, is_target)
       and cut.is_tight(network)
+      and (every node in cut.side { node == source or network.has_links(node) })
       and cut.separator.size <= @flow.ends.size < wanted
   }
 
@@ -142,6 +144,7 @@ internal fn FanSearch.widen(
     decreases wanted - @flow.ends.size
 
     if not @measure_distances(network, source, is_target, wanted - @flow.ends.size) {
+      proof layers_have_links(@reached, @distance, network, @flow, source, is_target)
       cut = @cut_around_reached(network)
       proof bottleneck_is_narrow(@flow, network, source, is_target, cut.side, cut.separator)
       @end_round()

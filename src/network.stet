@@ -94,6 +94,10 @@ pub spec fn Network.is_linked(self, a: Int, b: Int) -> Bool {
   0 <= a < @size() and @neighbors[a].has(b)
 }
 
+pub spec fn Network.has_links(self, node: Int) -> Bool {
+  @neighbors.get(node) is some(row) and row.size > 0
+}
+
 pub spec fn Network.links(self) -> List<(Int, Int)> {
   opaque
 
@@ -104,6 +108,60 @@ pub spec fn Network.links(self) -> List<(Int, Int)> {
   }
 
   range_list(0, @size()).flat_map(a => @neighbors[a].map(b => (a, b)))
+}
+
+// It's the whole network, but for the links of the flagged nodes.
+pub spec fn Network.is_left_of(self, whole: Network, is_gone: [Bool]) -> Bool {
+  @size() == whole.size() and is_gone.size == whole.size() and every a, row in @neighbors {
+    every b in 0..@size() {
+      row.has(b) == (whole.neighbors[a].has(b) and not is_gone[a] and not is_gone[b])
+    }
+  }
+}
+
+// The flagged nodes keep their numbers, but lose their links.
+internal fn Network.without(self, is_gone: [Bool]) -> Network {
+  proved require is_gone.size == @size()
+  claim result.is_left_of(self, is_gone)
+
+  Network {
+    neighbors: List.filled_by(@size(), node => {
+      if is_gone[node] { List<Int>() } else { @neighbors[node].filter(next => not is_gone[next]) }
+    }),
+  }
+}
+
+// Drops all the links of these nodes.
+internal fn Network.unlink(edit self, nodes: [Int]) {
+  proved require @has_nodes(nodes)
+  claim @size() == (old self).size() and every a, row in @neighbors {
+    every b: Int {
+      row.has(b) == ((old @neighbors)[a].has(b) and not nodes.has(a) and not nodes.has(b))
+    }
+  }
+
+  for node in nodes { @unlink_one(node) }
+}
+
+fn Network.unlink_one(edit self, node: Int) {
+  proved require 0 <= node < @size()
+  claim @size() == (old self).size() and every a, row in @neighbors {
+    every b: Int {
+      row.has(b) == ((old @neighbors)[a].has(b) and a != node and b != node)
+    }
+  }
+
+  dropped = replace(edit @neighbors[node], [])
+  for at, next in dropped {
+    invariant @neighbors.size == old @neighbors.size and every a, row in @neighbors {
+      is_rising(row) and every b: Int {
+        row.has(b)
+          == ((old @neighbors)[a].has(b) and a != node and not (b == node and dropped[..at].has(a)))
+      }
+    }
+
+    remove_sorted(edit @neighbors[next], node)
+  }
 }
 
 // Returns the network of just these members. Its node i stands
@@ -160,4 +218,15 @@ fn has_sorted(nodes: [Int], wanted: Int) -> Bool {
   claim result == nodes.has(wanted)
 
   nodes.get(nodes.partition_point(node => node < wanted)) == wanted
+}
+
+// A hub can lose its links one at a time, so its row mustn't be read for each one.
+fn remove_sorted(edit nodes: List<Int>, unwanted: Int) {
+  proved require is_rising(nodes), nodes.has(unwanted)
+  claim is_rising(nodes)
+  claim every node: Int {
+    nodes.has(node) == ((old nodes).has(node) and node != unwanted)
+  }
+
+  nodes.remove(nodes.partition_point(node => node < unwanted))
 }

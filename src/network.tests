@@ -34,3 +34,13 @@ test "a small part keeps its links to a hub" {
   var positions = List.filled(200, 0)
   expect star.among([3, 7, 149, 150], edit positions).neighbors == [[1], [0, 2], [1], []]
 }
+
+test "nodes lose just their own links" (links: List<(Node, Node)>, gone: List<Node>) {
+  pairs = links.map(((a, b)) => (Int(a), Int(b)))
+  nodes = gone.map(node => Int(node))
+  expected = Network.new(6, pairs.filter(((a, b)) => not nodes.has(a) and not nodes.has(b)))
+  var network = Network.new(6, pairs)
+  expect network.without(network.flags(nodes)) == expected
+  network.unlink(nodes)
+  expect network == expected
+}

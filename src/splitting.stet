@@ -11,9 +11,8 @@ import ./fans { Cut, FanSearch, has_direct_fan }
 import ./groups {
   Group, divides, is_in_one_of, is_within, member_has_k_neighbors, members_are_linked, one_is_left,
 }
+import ./leads { Leads }
 import ./network { Network, is_listed, is_rising }
-import ./patches { Patch, are_left }
-import ./renaming { is_renaming, renamed }
 
 // Given a separator of at most `floor` nodes, returns smaller parts of the network, each in rising
 // order. Every group whose connectivity is above `floor` is in exactly one of them.
@@ -61,7 +60,7 @@ pub spec fn are_smaller_parts(parts: [List<Int>], network: Network) -> Bool {
 // Returns each cut's side with its separator, and then the nodes that are on none of those sides.
 //
 // Shedding one side can leave the next hanging on a few nodes, and so on all through a network. A
-// pass for each would take quadratic time, so this also sheds what it finds near each part.
+// pass for each would take quadratic time, so this also follows the leads that each cut gives.
 fn parts_around(network: Network, cuts: [Cut], floor: Size) -> List<List<Int>> {
   proved require are_small_cuts(cuts, network, floor), cuts.size > 0, floor < network.size()
   proved require every cut in cuts { cut.is_real(network) }
@@ -71,19 +70,17 @@ fn parts_around(network: Network, cuts: [Cut], floor: Size) -> List<List<Int>> {
   var is_shed = List.filled(network.size(), false), parts = List<List<Int>>()
   shed(network, cuts, floor, edit is_shed, edit parts)
 
-  budget = network.count_link_ends()
-  var at = 0
-  while at < parts.size {
-    decreases network.size() - at
+  var left = network.without(is_shed), leads = Leads.new(left, floor)
+  for cut in cuts { leads.add(left, cut.separator) }
+  while leads.find_cut(left, floor) is some(cut) {
+    decreases network.size() - parts.size
     invariant is_shedding(parts, is_shed, network, floor) and parts.size > 0
+    invariant left.is_left_of(network, is_shed) and leads.are_ready(left)
 
-    // The more parts there are, the less each gets, so they read the network only a few times in
-    // all. When that's too little to find the next side, a fair share has been shed already.
-    patch = Patch.around(parts[at], network, is_shed, budget / (parts.size + least_shares))
-    exposed = cuts_in(patch, floor)
-    proof patch_cuts_can_go(patch, exposed, network, is_shed, floor)
-    shed(network, exposed, floor, edit is_shed, edit parts)
-    at += 1
+    proof cut_of_what_is_left(cut, left, network, is_shed, floor)
+    shed(network, [cut], floor, edit is_shed, edit parts)
+    left.unlink(cut.side)
+    leads.add(left, cut.separator)
   }
 
   rest = nodes_marked(is_shed, false)
@@ -91,9 +88,6 @@ fn parts_around(network: Network, cuts: [Cut], floor: Size) -> List<List<Int>> {
   parts.push(rest)
   parts
 }
-
-// A patch gets at most one link in this many, or it could cost as much as a whole pass.
-const least_shares = 16
 
 // Marks each cut's side as shed, and adds it to the parts with its separator.
 fn shed(
@@ -106,6 +100,9 @@ fn shed(
   proved require is_shedding(parts, is_shed, network, floor), keep_clear(cuts)
   proved require every cut in cuts { can_go(cut, network, is_shed, floor) }
   claim is_shedding(parts, is_shed, network, floor) and parts.size == old parts.size + cuts.size
+  claim every node, flag in is_shed {
+    flag == ((old is_shed)[node] or any cut in cuts { cut.side.has(node) })
+  }
 
   for done, cut in cuts {
     // Shedding one side doesn't spoil the later cuts, since they keep clear of it.
@@ -188,21 +185,6 @@ fn shed_fringe(network: Network, floor: Size) -> List<Cut> {
   cuts = cuts_from(anchors, network, floor)
   prove every cut in cuts { cut.is_real(network) } by { one_is_left(seeds, cut.separator) }
   cuts
-}
-
-// Finds cuts that keep nodes from the patch's rim, and returns them in the whole network's nodes.
-fn cuts_in(patch: Patch, floor: Size) -> List<Cut> {
-  proved require patch.names.size == patch.network.size(), patch.network.has_nodes(patch.rim)
-  proved require floor < Size.max_items()
-  claim any inner: List<Cut> { are_named_cuts(inner, patch, floor, result) }
-
-  var anchors = Anchors.new(patch.network)
-  anchors.add_all(patch.network, patch.rim, floor + 1)
-  inner = cuts_from(anchors, patch.network, floor)
-  inner.map(cut => Cut {
-    separator: renamed(cut.separator, patch.names),
-    side: renamed(cut.side, patch.names),
-  })
 }
 
 // Makes each other node an anchor in turn, and returns the cuts that kept some from the anchors.

@@ -57,6 +57,19 @@ proof fn layers_grow(
   claim are_layers(reached + [next], after, network, feeder, source, is_target)
 }
 
+proof fn layers_have_links(
+  reached: [Int],
+  distance: [Int],
+  network: Network,
+  flow: Flow,
+  source: Int,
+  is_target: [Bool],
+) {
+  require flow.is_fan(network, source, is_target, source), is_listing(reached, distance)
+  require are_layers(reached, distance, network, flow.feeder, source, is_target)
+  claim every node in reached { node == source or network.has_links(node) }
+}
+
 // Each step from the node leads to one that has been reached.
 spec fn is_expanded(node: Int, distance: [Int], network: Network, feeder: [Int]) -> Bool {
   every chosen in choices(network, node) {

@@ -144,6 +144,12 @@ spec fn has_lost_one(group: Group<Int>, is_shed: [Bool]) -> Bool {
   any node in group.members { is_shed.get(node) == true }
 }
 
+spec fn are_left(nodes: [Int], network: Network, is_shed: [Bool]) -> Bool {
+  is_shed.size == network.size()
+    and nodes.all_distinct(node => node)
+    and every node in nodes { is_shed.get(node) == false }
+}
+
 // At most `floor` nodes hold the side to what's left of the network.
 spec fn can_go(cut: Cut, network: Network, is_shed: [Bool], floor: Int) -> Bool {
   are_left(cut.side, network, is_shed)
@@ -234,25 +240,16 @@ proof fn rest_is_the_last_part(
   groups_are_in_range(network, floor)
 }
 
-// `inner` has small cuts of the patch whose sides are off its rim, and `named` has their names.
-spec fn are_named_cuts(inner: [Cut], patch: Patch, floor: Int, named: [Cut]) -> Bool {
-  are_small_cuts(inner, patch.network, floor)
-    and named.size == inner.size
-    and every at, cut in inner {
-      is_renaming(cut.side, patch.names, named[at].side)
-        and is_renaming(cut.separator, patch.names, named[at].separator)
-        and every node in cut.side { not patch.rim.has(node) }
-    }
-}
-
-proof fn patch_cuts_can_go(
-  patch: Patch,
-  cuts: [Cut],
+// A node that has been shed has no links left, so it isn't in the cut.
+proof fn cut_of_what_is_left(
+  cut: Cut,
+  left: Network,
   network: Network,
   is_shed: [Bool],
   floor: Int,
 ) {
-  require patch.is_part_of(network, is_shed), is_shed.has(true)
-  require any inner: List<Cut> { are_named_cuts(inner, patch, floor, cuts) }
-  claim keep_clear(cuts) and every cut in cuts { can_go(cut, network, is_shed, floor) }
+  require left.is_left_of(network, is_shed), is_shed.has(true)
+  require cut.is_sealed(left), cut.is_tight(left), cut.separator.size <= floor
+  require every node in cut.side { left.has_links(node) }
+  claim can_go(cut, network, is_shed, floor)
 }
