@@ -6,8 +6,8 @@
 part proofs/splitting
 
 import ./anchors { Anchors }
-import ./divisions { Division, is_clean, is_separator, is_side }
-import ./fans { Cut, FanSearch, has_direct_fan }
+import ./divisions { Division, has_at_least, is_clean, is_separator, is_side }
+import ./fans { Cut, FanSearch, count_targets, has_direct_fan }
 import ./groups {
   Group, divides, is_in_one_of, is_within, member_has_k_neighbors, members_are_linked, one_is_left,
 }
@@ -179,27 +179,14 @@ fn shed_fringe(network: Network, floor: Size) -> List<Cut> {
   proved require floor < network.size()
   claim are_small_cuts(result, network, floor) and every cut in result { cut.is_real(network) }
 
-  var anchors = Anchors.new(network)
-  seeds = copy anchors.order[..floor + 1]
-  anchors.add_all(network, seeds, floor + 1)
-  cuts = cuts_from(anchors, network, floor)
-  prove every cut in cuts { cut.is_real(network) } by { one_is_left(seeds, cut.separator) }
-  cuts
-}
-
-// Makes each other node an anchor in turn, and returns the cuts that kept some from the anchors.
-fn cuts_from(take first: Anchors, network: Network, floor: Size) -> List<Cut> {
-  proved require first.is_anchor.size == network.size(), floor < Size.max_items()
-  claim are_small_cuts(result, network, floor)
-  claim every cut in result {
-    every node in cut.side { not (old first.is_anchor)[node] }
-  }
-
   width = floor + 1
-  var search = FanSearch.new(network), anchors = first, cuts = List<Cut>()
+  var search = FanSearch.new(network), anchors = Anchors.new(network), cuts = List<Cut>()
+  seeds = copy anchors.order[..width]
+  anchors.add_all(network, seeds, width)
+  proof count_targets(anchors.is_anchor, seeds)
   while anchors.next() is some(node) {
     decreases anchors.count_left()
-    invariant every other, flag in old first.is_anchor { anchors.is_anchor[other] or not flag }
+    invariant has_at_least(anchors.is_anchor, width) and every cut in cuts { cut.is_real(network) }
 
     // All the nodes of the cuts so far are anchors.
     invariant are_small_cuts(cuts, network, floor) and are_flagged(cuts, anchors.is_anchor)
