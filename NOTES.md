@@ -1,10 +1,7 @@
 # Notes
 
 ## Open questions
-- **What should a block's separator be if each of its smallest separators has a protected member,**
-  as in the path 1-2-3 with 2 protected? The ticket says that a separator leaves them out, but a
-  larger separator, or none, would break rule 2. So such a block keeps the separator that it gets
-  without the list, even if another has fewer protected members.
+None.
 
 ## Rules that must always hold
 1. A block with connectivity k stays connected after any fewer than k of its nodes are removed.
@@ -29,6 +26,9 @@
     connectivities, and each node's level and depth are the same as without the list.
 13. With no protected members, every answer is the one that a call without the list gets.
 14. A block's separator only has a protected member if each of its smallest separators has one.
+15. A group of a few thousand members with a low connectivity gets its weak spots in seconds, however
+    dense it is.
+16. Groups that can only be cut off one after another don't each take a pass over the network.
 
 ## Other rules
 - A network with no nodes has one empty block. It, and a network of one node, has connectivity 0 and
@@ -39,9 +39,12 @@
 - A block's children are sorted by their members, compared in the order of first mention.
 - If a block has several smallest separators, the same input always gets the same one, but links in
   another order may get another. The groups themselves don't depend on that order.
-- About 100,000 nodes is enough for finding the blocks of a clustered network. A network that takes
-  seconds without protected members takes seconds with them.
+- About 100,000 nodes is enough for finding the blocks of a clustered network whose nodes have up to
+  about 20 links each, or whose large teams hang on a few links. That limit isn't for large teams
+  that are held by many links, where 10,000 nodes can take as long.
+- A network that takes seconds without protected members takes seconds with them.
+- About 30,000 members is enough for a group with thousands of weak spots, even with a limit of 0.
 - Asking for a small group's weak spots doesn't take a pass over the whole network, even if it has a
-  hub. A group of a few thousand members with a low connectivity takes seconds, however dense it is.
+  hub.
 - With a limit of 0, a group that's in pieces gets an incomplete list, since it has one weak spot. A
   group that has none gets a complete one.

@@ -1,4 +1,5 @@
 # Reviews
+Each review describes the commit that it names. Both bugs below have since been fixed, and the owner has settled the questions. README.md has today's figures.
 
 ## 2027-01-09, a second review, at 0823859
 The code is the same as in the review below, whose bug is still open. There's one more bug, which is also about time, and also slows `find_weak_spots`. I found no wrong answer and no panic.
