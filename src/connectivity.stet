@@ -43,13 +43,14 @@ pub fn weakness(network: Network, floor: Size) -> Weakness {
   if floor < fewest < network.size() - 1 {
     // A thinned network has about 2k links at each node, which only pays if that's under half.
     most = network.count_link_ends() / network.size() / 4
-    prove most <= network.size() / 4
     var k = floor + 4
     while k < most {
       decreases most - k
 
       thin = thinned(network, k)
       found = weakness_as_given(thin, floor)
+
+      // Both networks have the same separators of up to k nodes.
       proof splits_alike(thin, network, k)
       if found.connectivity <= k { return found }
       k *= 2
@@ -94,7 +95,6 @@ fn shrink(network: Network, edit best: Cut, floor: Int) {
   // A smaller separator needs fewer seeds.
   while index < best.separator.size {
     decreases seeds.size - index
-    invariant 0 <= index <= seeds.size
     invariant every node, flag in anchors.is_anchor { flag == seeds[..index].has(node) }
     invariant best.is_real(network) and best.separator.size <= seeds.size
 

@@ -75,6 +75,8 @@ fn parts_around(network: Network, cuts: [Cut], floor: Size) -> List<List<Int>> {
   while leads.find_cut(left, floor) is some(cut) {
     decreases network.size() - parts.size
     invariant is_shedding(parts, is_shed, network, floor) and parts.size > 0
+
+    // Only the nodes that have been shed have lost their links.
     invariant left.is_left_of(network, is_shed) and leads.are_ready(left)
 
     proof cut_of_what_is_left(cut, left, network, is_shed, floor)
