@@ -1,7 +1,7 @@
 // Runs groups of a few large teams through the package. They have millions of links but hang on a
 // few, and each call has ten seconds.
 
-import cohesion { Block, WeakSpotReport }
+import cohesion { Block, WeakSpot, WeakSpotReport }
 import random
 import ./large { Links, add_clique }
 import ./weak_spots { check, from_to }
@@ -19,9 +19,14 @@ pub fn blocks_of(name: Str, links: Links, protected: [Int] = []) -> List<Block<I
   in_ten_seconds("blocks of {name}", () => cohesion.find_blocks(links, protected: protected).blocks)
 }
 
-fn weak_spots_of(name: Str, links: Links, size: Int, limit: Size = 10_000) -> WeakSpotReport<Int> {
+fn weak_spots_of(
+  name: Str,
+  links: Links,
+  group: [Int],
+  limit: Size = 10_000,
+) -> WeakSpotReport<Int> {
   in_ten_seconds("weak spots of {name}", () => {
-    cohesion.find_weak_spots(cohesion.index_links(links), from_to(0, size - 1), limit)
+    cohesion.find_weak_spots(cohesion.index_links(links), group, limit)
   })
 }
 
@@ -54,7 +59,7 @@ fn ring_of_teams() {
   check_teams("five teams", blocks_of("five teams, shuffled", shuffled(links)), 4, teams)
 
   key_members = teams.flat_map(team => team[..2] + team[998..])
-  report = weak_spots_of("five teams", links, 5000)
+  report = weak_spots_of("five teams", links, from_to(0, 4999))
   check("five teams", "the connectivity", report.connectivity == 4)
   check("five teams", "the list", report.weak_spots.size == 160 and report.is_complete)
   check("five teams", "the key members", report.key_members == key_members)
@@ -62,7 +67,7 @@ fn ring_of_teams() {
   check("five teams", "the worst", worst.separator == [0, 1, 3998, 3999])
   check("five teams", "who is cut off", worst.cut_off == [from_to(1000, 2999)])
 
-  unlisted = weak_spots_of("five teams, with a limit of 0", links, 5000, limit: 0)
+  unlisted = weak_spots_of("five teams, with a limit of 0", links, from_to(0, 4999), limit: 0)
   expected = WeakSpotReport { connectivity: 4, key_members, is_complete: false }
   check("five teams", "a limit of 0", unlisted == expected)
 
@@ -80,12 +85,36 @@ fn two_teams() {
   links.extend([(0, 3999), (1, 3998), (2, 3997)])
   check_teams("two teams", blocks_of("two teams", links), 3, teams)
 
-  report = weak_spots_of("two teams", links, 4000)
+  report = weak_spots_of("two teams", links, from_to(0, 3999))
   spots = report.weak_spots.map(spot => (spot.separator, spot.cut_off_count))
   check("two teams", "the list", spots.size == 8 and report.is_complete)
   check("two teams", "the key members", report.key_members == [0, 1, 2, 3997, 3998, 3999])
   check("two teams", "the worst", spots[0] == ([0, 1, 3997], 1998))
   check("two teams", "the mildest", spots[6..] == [([0, 1, 2], 1997), ([3997, 3998, 3999], 1997)])
+}
+
+fn teams_that_share_five() {
+  name = "three teams"
+  common = from_to(1, 5)
+  others = List.filled_by(3, i => from_to(600 * i + 6, 600 * i + 605))
+  teams = others.map(members => common + members)
+  var links = Links()
+  for team in teams { add_clique(edit links, team) }
+
+  blocks = blocks_of(name, links)
+  check_teams(name, blocks, 5, teams)
+  check(name, "the whole network", blocks[0].members == from_to(1, 1805))
+  check(name, "the separator", blocks[0].separator == some(common))
+
+  // The sides are all as large, so the one that the group mentions first stays.
+  rising = weak_spots_of(name, links, from_to(1, 1805))
+  spot = WeakSpot { separator: common, cut_off: others[1..], cut_off_count: 1200 }
+  check(name, "the list", rising.weak_spots == [spot] and rising.is_complete)
+
+  falling = weak_spots_of("{name}, listed backward", links, from_to(1, 1805).reversed())
+  cut_off: List<List<Int>> = [others[1].reversed(), others[0].reversed()]
+  turned = WeakSpot { separator: common.reversed(), cut_off, cut_off_count: 1200 }
+  check(name, "the list, backward", falling.weak_spots == [turned] and falling.is_complete)
 }
 
 // Links each two members, or a random half of those pairs, or each even member to each odd one.
@@ -121,7 +150,7 @@ fn any_dense_group(seed: Int) {
   last = size + rng.between(200, 600)
   add_clique(edit links, from_to(size, last))
   name = "dense group {seed}"
-  report = weak_spots_of(name, shuffled(links), last + 1)
+  report = weak_spots_of(name, shuffled(links), from_to(0, last))
   check(name, "the connectivity", report.connectivity == few)
   check(name, "the key members", report.key_members == key_members)
 
@@ -132,5 +161,6 @@ fn any_dense_group(seed: Int) {
 fn main() {
   ring_of_teams()
   two_teams()
+  teams_that_share_five()
   for seed in 0..10 { any_dense_group(seed) }
 }
