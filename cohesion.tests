@@ -1,6 +1,7 @@
 import random
 import ./tests/model { Model }
-import ./tests/samples { any_links, clique, path }
+import ./tests/samples { any_links }
+import ./tests/shapes { clique, path }
 
 test "a triangle with a tail" {
   links: List<(Text, Text)> = [("cy", "bo"), ("bo", "ann"), ("ann", "cy"), ("ann", "di")]

@@ -7,8 +7,7 @@
 
 import cohesion
 import random
-import ../test/large { Links, add_clique }
-import ../test/weak_spots { from_to }
+import ../tests/shapes { Links, add_clique, from_to }
 
 fn time_teams(count: Int, size: Int, percent: Int) {
   var rng = random.new(1), links = Links()

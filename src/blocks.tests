@@ -1,6 +1,7 @@
 import random
 import ../tests/model { Model, set_of }
-import ../tests/samples { any_links, clique, dominoes, path, tangled_dominoes }
+import ../tests/samples { any_links, dominoes, tangled_dominoes }
+import ../tests/shapes { add_row, braid, clique, from_to, path }
 
 fn outline(size: Size, links: [(Int, Int)]) -> List<Text> {
   all_blocks(Network.new(size, links)).map(block => "{block.connectivity}: {block.members}")
@@ -108,27 +109,16 @@ fn groups_and_passes(network: Network, floor: Size) -> (List<List<Int>>, Int) {
 // Only the cliques at the two ends hang on as few as two links, until those are gone.
 test "a row of cliques, each linked to the next two, doesn't take a pass for each" {
   cliques = List.filled_by(300, i => List.filled_by(5, j => 5 * i + j))
-  var links = cliques.flat_map(nodes => clique(nodes))
-  for i in 1..cliques.size {
-    links.push((cliques[i][0], cliques[i - 1][1]))
-    if i >= 2 { links.push((cliques[i][2], cliques[i - 2][3])) }
-  }
-
-  (children, passes) = children_and_passes(1500, links)
+  (children, passes) = children_and_passes(1500, braid(300))
   expect children == cliques
   expect passes <= 25
 }
 
 // Cutting off the last team leaves two of its members behind, and they still hold the next.
 test "a row of teams around a head office doesn't take a pass for each" {
-  office = List.filled_by(200, node => node)
-  teams = List.filled_by(1000, i => List.filled_by(5, j => 200 + 5 * i + j))
-  var links = clique(office) + teams.flat_map(team => clique(team))
-  for i, team in teams {
-    links.extend([(team[0], 2 * i % 200), (team[1], (2 * i + 1) % 200)])
-    if i > 0 { links.push((team[0], team[0] - 1)) }
-  }
-
+  office = from_to(0, 199)
+  var links = clique(office)
+  teams = add_row(edit links, 200, 1000)
   (children, passes) = children_and_passes(5200, links)
   expect children == [office] + teams
   expect passes <= 25

@@ -1,7 +1,8 @@
 import random
 import ./fans { FanSearch }
 import ../tests/model { Model, set_of }
-import ../tests/samples { any_links, path }
+import ../tests/samples { any_links }
+import ../tests/shapes { path }
 
 // The separators between node 0 and the targets. This also checks that their nodes are flagged.
 fn separators(network: Network, targets: [Int], limit: Size = 10_000) -> List<List<Int>> {

@@ -1,6 +1,7 @@
 import random
 import ../tests/model { Model, set_of }
-import ../tests/samples { any_links, clique, random_links, ring }
+import ../tests/samples { any_links, random_links }
+import ../tests/shapes { clique, ring }
 
 fn exact(size: Size, links: [(Int, Int)]) -> Weakness { weakness(Network.new(size, links), 0) }
 

@@ -1,5 +1,6 @@
 import random
-import ../tests/samples { path, random_links }
+import ../tests/samples { random_links }
+import ../tests/shapes { path }
 
 // Each path runs from a target back to a neighbor of the source.
 data Fan { paths: List<List<Int>>, bottleneck: Cut? }

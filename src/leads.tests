@@ -1,4 +1,4 @@
-import ../tests/samples { clique, ring }
+import ../tests/shapes { clique, ring }
 
 // A team of 60, and a thick ring that hangs on its first two members.
 fn team_with_a_ring(ring_size: Int) -> Network {

@@ -1,7 +1,8 @@
 import random
 import ./blocks { all_blocks }
 import ../tests/model { Model, set_of }
-import ../tests/samples { any_links, clique, layered_links, ring }
+import ../tests/samples { any_links, layered_links }
+import ../tests/shapes { clique, ring }
 
 // Tries each protected node as the seed.
 fn check_against_model(network: Network, smallest: [List<Int>], protected: [Int]) {

@@ -1,6 +1,7 @@
 import random
 import ../tests/model { Model }
-import ../tests/samples { any_links, clique, layered_links, ring }
+import ../tests/samples { any_links, layered_links }
+import ../tests/shapes { clique, ring }
 
 fn check_against_model(size: Size, links: [(Int, Int)]) {
   expected = Model.new(size, links).smallest_separators()

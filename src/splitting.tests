@@ -1,4 +1,4 @@
-import ../tests/samples { clique, path, ring }
+import ../tests/shapes { clique, path, ring, windmill }
 
 test "a whole tail is dropped at once" {
   network = Network.new(7, clique([1, 3, 5]) + path([5, 0, 2, 4, 6]))
@@ -12,7 +12,7 @@ test "each side comes with the separator" {
 
 test "many small groups are cut off in one pass" {
   blades = List.filled_by(20, i => [0, 3 * i + 1, 3 * i + 2, 3 * i + 3].list())
-  network = Network.new(61, blades.flat_map(blade => clique(blade)))
+  network = Network.new(61, windmill(20))
 
   // The blades that have the first two anchors are left together, as the last part.
   first_anchors = Anchors.new(network).order[..2].filter(node => node != 0)

@@ -1,6 +1,7 @@
 import random
 import ../tests/model { Model }
-import ../tests/samples { any_links, clique }
+import ../tests/samples { any_links }
+import ../tests/shapes { clique }
 
 fn links_of(network: Network) -> List<(Int, Int)> {
   network.nodes().flat_map(a => network.neighbors[a].filter(b => a < b).map(b => (a, b)))

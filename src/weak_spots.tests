@@ -1,6 +1,7 @@
 import random
 import ../tests/model { Model }
-import ../tests/samples { any_links, path }
+import ../tests/samples { any_links }
+import ../tests/shapes { path }
 
 test "the largest side stays, and the others are cut off, larger ones first" {
   network = Network.new(7, path([1, 0, 3, 2]) + path([0, 4, 5, 6]))

@@ -3,8 +3,8 @@
 
 import cohesion { Block, WeakSpot, WeakSpotReport }
 import random
-import ./large { Links, add_clique }
-import ./weak_spots { check, from_to }
+import ../tests/shapes { Links, add_clique, from_to, shuffled }
+import ./weak_spots { check }
 
 pub fn in_ten_seconds<Answer>(name: Str, call: fn() -> Answer) -> Answer {
   start = Clock.monotonic()
@@ -28,12 +28,6 @@ fn weak_spots_of(
   in_ten_seconds("weak spots of {name}", () => {
     cohesion.find_weak_spots(cohesion.index_links(links), group, limit)
   })
-}
-
-pub fn shuffled(take links: Links) -> Links {
-  var rng = random.new(7)
-  rng.shuffle(edit links)
-  links
 }
 
 // The blocks are the whole network and its children, which are the teams, in any order.

@@ -3,17 +3,14 @@
 
 import cohesion { Block, Hierarchy }
 import random
-import ./large {
-  Links, add_clique, braid, chain, grid, is_split, nearby, ring, scattered, teams, tree, villages,
-  windmill,
+import ../tests/shapes {
+  Links, braid, chain, from_to, grid, nearby, ring, scattered, teams, tree, villages, windmill,
 }
-import ./weak_spots { check, from_to, within_ten_seconds }
+import ./large { is_split }
+import ./weak_spots { check, within_ten_seconds }
 
 fn twin_teams() {
-  var links = Links()
-  add_clique(edit links, from_to(1, 30))
-  add_clique(edit links, from_to(31, 60))
-  links.extend(from_to(1, 30).map(i => (i, i + 30)))
+  links = shapes.twin_teams()
   blocks = cohesion.find_blocks(links, protected: from_to(1, 15) + from_to(46, 60)).blocks
   expected = Block { members: from_to(1, 60), connectivity: 30, separator: some(from_to(16, 45)) }
   check("twin teams", "the blocks", blocks == [expected])
@@ -28,7 +25,7 @@ fn guarded_ring() {
 }
 
 fn separate_rings() {
-  links = List.filled_by(80_000, i => (i + 1, i - i % 4 + (i + 1) % 4 + 1))
+  links = shapes.separate_rings(20_000)
   blocks = cohesion.find_blocks(links, protected: List.filled_by(20_000, i => 4 * i + 2)).blocks
   check("separate rings", "the count", blocks.size == 20_001)
   for i, block in blocks[1..] {

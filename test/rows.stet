@@ -2,22 +2,9 @@
 // call has ten seconds.
 
 import random
-import ./dense { blocks_of, check_teams, shuffled }
-import ./large { Links, add_clique }
-import ./weak_spots { check, from_to }
-
-// Adds teams of five after the office's members, and returns them. Two members of each have a
-// contact at the office, and the first of those is also linked to the team before.
-fn add_row(edit links: Links, office_size: Int, count: Int) -> List<List<Int>> {
-  teams = List.filled_by(count, i => from_to(office_size + 5 * i, office_size + 5 * i + 4))
-  for i, team in teams {
-    add_clique(edit links, team)
-    links.extend([(team[0], 2 * i % office_size), (team[1], (2 * i + 1) % office_size)])
-    if i > 0 { links.push((team[0], team[0] - 1)) }
-  }
-
-  teams
-}
+import ../tests/shapes { Links, add_clique, add_row, from_to, shuffled }
+import ./dense { blocks_of, check_teams }
+import ./weak_spots { check }
 
 fn head_office() {
   office = from_to(0, 199)

@@ -2,16 +2,14 @@
 // argument sets the rough size of those whose size the ticket didn't give.
 
 import cohesion { WeakSpot, WeakSpotReport }
-import ./large { Links, add_clique, grid, nearby, ring, scattered, teams, tree, windmill }
+import ../tests/shapes {
+  Links, add_clique, from_to, grid, nearby, ring, scattered, teams, tree, windmill,
+}
 
 data WrongAnswer { group: Text, what: Text }
 
 pub fn check(name: Str, what: Str, is_right: Bool) {
   if not is_right { fail WrongAnswer { group: name, what } }
-}
-
-pub fn from_to(first: Int, last: Int) -> List<Int> {
-  List.filled_by(last - first + 1, i => first + i)
 }
 
 // Asks about a group, and prints how long that took with the indexing.
@@ -44,10 +42,7 @@ pub fn within_ten_seconds<E>(name: Str, work: fn() fails E) {
 }
 
 fn twin_teams() {
-  var links = from_to(1, 30).map(i => (i, i + 30))
-  add_clique(edit links, from_to(1, 30))
-  add_clique(edit links, from_to(31, 60))
-  report = timed("twin teams", links, from_to(1, 60), limit: 100)
+  report = timed("twin teams", shapes.twin_teams(), from_to(1, 60), limit: 100)
   check("twin teams", "the connectivity", report.connectivity == 30)
   check("twin teams", "the list", report.weak_spots.size == 100 and not report.is_complete)
   check("twin teams", "the key members", report.key_members == from_to(1, 60))
@@ -97,7 +92,7 @@ fn each_block(name: Str, links: Links) -> List<WeakSpotReport<Int>> {
 }
 
 fn separate_rings() {
-  links = List.filled_by(80_000, i => (i + 1, i - i % 4 + (i + 1) % 4 + 1))
+  links = shapes.separate_rings(20_000)
   reports = each_block("separate rings", links)
   check("rings", "the counts", reports.size == 20_001 and reports.all(report => report.is_complete))
   whole = reports[0].weak_spots.map(spot => (spot.separator, spot.cut_off_count, spot.cut_off.size))

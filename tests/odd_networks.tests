@@ -1,9 +1,7 @@
 // Asks about networks whose nodes or shapes are unusual, as a user would.
 
 import ../cohesion { Block, WeakSpot, WeakSpotReport, find_blocks, find_weak_spots, index_links }
-import ./samples { clique, path }
-
-fn from_to(first: Int, last: Int) -> List<Int> { List.filled_by(last - first + 1, i => first + i) }
+import ./shapes { clique, from_to, path }
 
 test "nodes can be the largest and the smallest Int" {
   high = Int.max_value()

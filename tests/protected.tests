@@ -2,7 +2,8 @@
 
 import random
 import ../cohesion { Block, Hierarchy, find_blocks, find_weak_spots, index_links }
-import ./samples { any_links, clique, layered_links, path }
+import ./samples { any_links, layered_links }
+import ./shapes { clique, path }
 
 fn separators(found: Hierarchy<Int>) -> List<List<Int>?> {
   found.blocks.map(block => block.separator)

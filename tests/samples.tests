@@ -1,6 +1,7 @@
-// Networks for the tests.
+// Networks that the tests draw from a seed. shapes.stet has those whose shapes are fixed.
 
 import random
+import ./shapes { clique, ring }
 
 // Links each pair of nodes with a chance of `percent`.
 pub fn random_links(edit rng: random.Rng, size: Int, percent: Int) -> List<(Int, Int)> {
@@ -9,21 +10,6 @@ pub fn random_links(edit rng: random.Rng, size: Int, percent: Int) -> List<(Int,
     for a in 0..b {
       if rng.below(100) < percent { links.push((a, b)) }
     }
-  }
-
-  links
-}
-
-// Links each node to the next one.
-pub fn path(nodes: [Int]) -> List<(Int, Int)> {
-  List.filled_by(nodes.size - 1, i => (nodes[i], nodes[i + 1]))
-}
-
-// Links all of these nodes to each other.
-pub fn clique(nodes: [Int]) -> List<(Int, Int)> {
-  var links = List<(Int, Int)>()
-  for i, b in nodes {
-    for a in nodes[..i] { links.push((a, b)) }
   }
 
   links
@@ -50,11 +36,6 @@ pub fn any_links(edit rng: random.Rng, size: Int) -> List<(Int, Int)> {
   if rng.below(3) > 0 { return clumpy_links(edit rng, size) }
   percent = rng.between(10, 100)
   random_links(edit rng, size, percent)
-}
-
-// A ring in which each node is linked to the next `reach` nodes. Its connectivity is twice that.
-pub fn ring(size: Int, reach: Int) -> List<(Int, Int)> {
-  List.filled_by(size * reach, i => (i / reach, (i / reach + i % reach + 1) % size))
 }
 
 // Layers of a few nodes in a row or a ring, which are joined by a link from each node to the next

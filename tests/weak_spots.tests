@@ -3,9 +3,8 @@
 import random
 import ../cohesion { WeakSpot, WeakSpotReport, find_blocks, find_weak_spots, index_links }
 import ./model { Model, set_of }
-import ./samples { any_links, clique, layered_links, path }
-
-fn from_to(first: Int, last: Int) -> List<Int> { List.filled_by(last - first + 1, i => first + i) }
+import ./samples { any_links, layered_links }
+import ./shapes { clique, from_to, path }
 
 fn ask(links: [(Int, Int)], group: [Int], limit: Size = 10_000) -> WeakSpotReport<Int> {
   find_weak_spots(index_links(links), group, limit)
