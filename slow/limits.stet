@@ -7,6 +7,7 @@
 
 import cohesion
 import random
+import ../test/support/harness { timed }
 import ../tests/shapes { Links, add_clique, from_to }
 
 fn time_teams(count: Int, size: Int, percent: Int) {
@@ -19,17 +20,14 @@ fn time_teams(count: Int, size: Int, percent: Int) {
     if rng.below(100) < percent { link.1 = rng.below(count * size) }
   }
 
-  start = Clock.monotonic()
-  blocks = cohesion.find_blocks(links).blocks
-  time = Clock.monotonic() - start
+  (blocks, time) = timed(() => cohesion.find_blocks(links).blocks)
   Console.print("{count * size} nodes, {links.size} links, {blocks.size} blocks, {time.ms()} ms")
 }
 
 fn time_path<Node: Key + Copy + Owned>(members: [Node], limit: Size) {
   links = List.filled_by(members.size - 1, i => (members[i], members[i + 1]))
-  start = Clock.monotonic()
-  report = cohesion.find_weak_spots(cohesion.index_links(links), members, limit)
-  time = Clock.monotonic() - start
+  (report, time) =
+    timed(() => cohesion.find_weak_spots(cohesion.index_links(links), members, limit))
   Console.print("{report.weak_spots.size} weak spots, {time.ms()} ms")
 }
 

@@ -1,23 +1,10 @@
 // Runs groups of a few large teams through the package. They have millions of links but hang on a
 // few, and each call has ten seconds.
 
-import cohesion { Block, WeakSpot, WeakSpotReport }
+import cohesion { WeakSpot, WeakSpotReport }
 import random
 import ../tests/shapes { Links, add_clique, from_to, shuffled }
-import ./weak_spots { check }
-
-pub fn in_ten_seconds<Answer>(name: Str, call: fn() -> Answer) -> Answer {
-  start = Clock.monotonic()
-  answer = call()
-  time = Clock.monotonic() - start
-  Console.print("{name}: {time.ms()} ms")
-  check(name, "it took too long", time < 10s)
-  answer
-}
-
-pub fn blocks_of(name: Str, links: Links, protected: [Int] = []) -> List<Block<Int>> {
-  in_ten_seconds("blocks of {name}", () => cohesion.find_blocks(links, protected: protected).blocks)
-}
+import ./support/harness { blocks_of, check, check_teams, in_ten_seconds }
 
 fn weak_spots_of(
   name: Str,
@@ -28,16 +15,6 @@ fn weak_spots_of(
   in_ten_seconds("weak spots of {name}", () => {
     cohesion.find_weak_spots(cohesion.index_links(links), group, limit)
   })
-}
-
-// The blocks are the whole network and its children, which are the teams, in any order.
-pub fn check_teams(name: Str, blocks: [Block<Int>], connectivity: Int, teams: [List<Int>]) {
-  check(name, "the connectivity", blocks[0].connectivity == connectivity)
-  check(name, "the groups", blocks[1..].map(block => block.members.sorted()).sorted() == teams)
-  for team in blocks[1..] {
-    is_right = team.connectivity == team.members.size - 1 and team.separator is none
-    check(name, "a team", is_right and team.parent == 0)
-  }
 }
 
 fn ring_of_teams() {

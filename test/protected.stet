@@ -1,13 +1,10 @@
 // Finds the blocks of large networks with some members protected, checks them, and prints the
-// times. An argument sets the rough size of those whose size the ticket didn't give.
+// times. An argument sets the rough size, in nodes, at which each `Shape` is tried.
 
-import cohesion { Block, Hierarchy }
+import cohesion { Block }
 import random
-import ../tests/shapes {
-  Links, braid, chain, from_to, grid, nearby, ring, scattered, teams, tree, villages, windmill,
-}
-import ./large { is_split }
-import ./weak_spots { check, within_ten_seconds }
+import ../tests/shapes { Links, Shape, from_to }
+import ./support/harness { check, in_ten_seconds, is_split, size_argument, timed }
 
 fn twin_teams() {
   links = shapes.twin_teams()
@@ -33,23 +30,17 @@ fn separate_rings() {
   }
 }
 
-fn timed(links: Links, protected: [Int]) -> (Hierarchy<Int>, Duration) {
-  start = Clock.monotonic()
-  found = cohesion.find_blocks(links, protected: protected)
-  (found, Clock.monotonic() - start)
-}
-
 // With everyone protected, each block that has a separator is searched to the end, and in vain.
 fn compare(name: Str, links: Links) {
-  (usual, usual_time) = timed(links, [])
+  (usual, usual_time) = timed(() => cohesion.find_blocks(links))
   everyone = usual.levels.keys()
-  (in_vain, longest_time) = timed(links, everyone)
+  (in_vain, longest_time) = timed(() => cohesion.find_blocks(links, protected: everyone))
   check(name, "protecting everyone changed something", in_vain == usual)
   check(name, "it took too long", longest_time < usual_time * 10 + 5s)
 
   var rng = random.new(6), replaced = 0
   protected = Set.of(everyone.filter(_ => rng.below(2) == 0))
-  (found, time) = timed(links, protected.keys())
+  (found, time) = timed(() => cohesion.find_blocks(links, protected: protected.keys()))
   check(
     name,
     "the levels and depths",
@@ -74,26 +65,9 @@ fn compare(name: Str, links: Links) {
 }
 
 fn main() {
-  size = match Env.args() {
-    [] => 10_000
-    [arg] => arg.to_int() else panic("the size should be a number")
-    else => panic("there should be at most one argument")
-  }
-
-  within_ten_seconds("twin teams", twin_teams)
-  within_ten_seconds("guarded ring", guarded_ring)
-  within_ten_seconds("separate rings", separate_rings)
-
-  compare("ring", ring(size, 1))
-  compare("thick ring", ring(size, 5))
-  compare("grid", grid(size.isqrt()))
-  compare("tree", tree(size))
-  compare("chain", chain(size / 4))
-  compare("windmill", windmill(size / 3))
-  compare("braid", braid(size / 5))
-  compare("villages", villages(size / 12 * 2))
-  compare("sparse", scattered(size, 5 * size))
-  compare("dense", scattered(2 * size.isqrt(), size))
-  compare("teams", teams(size))
-  compare("nearby", nearby(size / 2))
+  size = size_argument(10_000)
+  in_ten_seconds("twin teams", twin_teams)
+  in_ten_seconds("guarded ring", guarded_ring)
+  in_ten_seconds("separate rings", separate_rings)
+  for shape in Shape.all { compare(shape.name, shape.links(size)) }
 }

@@ -3,8 +3,7 @@
 
 import random
 import ../tests/shapes { Links, add_clique, add_row, from_to, shuffled }
-import ./dense { blocks_of, check_teams }
-import ./weak_spots { check }
+import ./support/harness { blocks_of, check, check_teams }
 
 fn head_office() {
   office = from_to(0, 199)

@@ -1,22 +1,15 @@
 // Asks for the weak spots of large groups, checks what's known about them, and prints the times. An
-// argument sets the rough size of those whose size the ticket didn't give.
+// argument sets the rough size of those that have no time limit.
 
 import cohesion { WeakSpot, WeakSpotReport }
 import ../tests/shapes {
   Links, add_clique, from_to, grid, nearby, ring, scattered, teams, tree, windmill,
 }
-
-data WrongAnswer { group: Text, what: Text }
-
-pub fn check(name: Str, what: Str, is_right: Bool) {
-  if not is_right { fail WrongAnswer { group: name, what } }
-}
+import ./support/harness { check, in_ten_seconds, size_argument, timed }
 
 // Asks about a group, and prints how long that took with the indexing.
-fn timed(name: Str, links: Links, group: [Int], limit: Size = 10_000) -> WeakSpotReport<Int> {
-  start = Clock.monotonic()
-  report = cohesion.find_weak_spots(cohesion.index_links(links), group, limit)
-  time = Clock.monotonic() - start
+fn ask(name: Str, links: Links, group: [Int], limit: Size = 10_000) -> WeakSpotReport<Int> {
+  (report, time) = timed(() => cohesion.find_weak_spots(cohesion.index_links(links), group, limit))
   Console.print(
     "{name}: {group.size} members, {links.size} links, connectivity {report.connectivity}, {report.weak_spots.size} weak spots, {time.ms()} ms"
   )
@@ -29,20 +22,14 @@ fn timed(name: Str, links: Links, group: [Int], limit: Size = 10_000) -> WeakSpo
 
 // `expected` is the connectivity, and how many weak spots and key members there are.
 fn check_counts(name: Str, links: Links, expected: (Int, Int, Int)) {
-  report = timed(name, links, Set.of(links.flat_map(((a, b)) => [a, b].list())).keys().sorted())
+  report = ask(name, links, Set.of(links.flat_map(((a, b)) => [a, b].list())).keys().sorted())
   counts = (report.connectivity, report.weak_spots.size, report.key_members.size)
   check(name, "{counts}", counts == (expected.0, min(expected.1, 10_000), expected.2))
   check(name, "it's wrong about being complete", report.is_complete == (expected.1 <= 10_000))
 }
 
-pub fn within_ten_seconds<E>(name: Str, work: fn() fails E) {
-  start = Clock.monotonic()
-  work()
-  check(name, "it took too long", Clock.monotonic() - start < 10s)
-}
-
 fn twin_teams() {
-  report = timed("twin teams", shapes.twin_teams(), from_to(1, 60), limit: 100)
+  report = ask("twin teams", shapes.twin_teams(), from_to(1, 60), limit: 100)
   check("twin teams", "the connectivity", report.connectivity == 30)
   check("twin teams", "the list", report.weak_spots.size == 100 and not report.is_complete)
   check("twin teams", "the key members", report.key_members == from_to(1, 60))
@@ -57,7 +44,7 @@ fn twin_teams() {
 fn row_of_teams() {
   var links = Links()
   for i in 0..1000 { add_clique(edit links, from_to(3 * i + 1, 3 * i + 5)) }
-  report = timed("row of teams", links, from_to(1, 3002))
+  report = ask("row of teams", links, from_to(1, 3002))
   counts = (report.connectivity, report.key_members.size, report.weak_spots.size)
   check("row of teams", "{counts}", counts == (2, 1998, 999) and report.is_complete)
   check(
@@ -71,10 +58,11 @@ fn row_of_teams() {
 // Asks about every block in turn, and prints how long that took.
 fn each_block(name: Str, links: Links) -> List<WeakSpotReport<Int>> {
   blocks = cohesion.find_blocks(links).blocks
-  start = Clock.monotonic()
-  index = cohesion.index_links(links)
-  reports = blocks.map(block => cohesion.find_weak_spots(index, block.members))
-  time = Clock.monotonic() - start
+  (reports, time) = timed(() => {
+    index = cohesion.index_links(links)
+    blocks.map(block => cohesion.find_weak_spots(index, block.members))
+  })
+
   Console.print(
     "each block of {name}: {blocks[0].members.size} nodes, {links.size} links, {blocks.size} blocks, {time.ms()} ms"
   )
@@ -130,21 +118,16 @@ fn handled_clique(size: Int) -> Links {
 }
 
 fn main() {
-  size = match Env.args() {
-    [] => 3_000
-    [arg] => arg.to_int() else panic("the size should be a number")
-    else => panic("there should be at most one argument")
-  }
-
-  within_ten_seconds("twin teams", twin_teams)
-  within_ten_seconds("row of teams", row_of_teams)
-  within_ten_seconds("separate rings", separate_rings)
+  size = size_argument(3_000)
+  in_ten_seconds("twin teams", twin_teams)
+  in_ten_seconds("row of teams", row_of_teams)
+  in_ten_seconds("separate rings", separate_rings)
 
   // Every block has the hub, whose links mustn't be read for each one.
-  within_ten_seconds("windmill", () => { _ = each_block("windmill", windmill(40_000)) })
+  in_ten_seconds("windmill", () => { _ = each_block("windmill", windmill(40_000)) })
 
   // Nor must all the clique's links be read for each weak spot.
-  within_ten_seconds("clique with a handle", () => {
+  in_ten_seconds("clique with a handle", () => {
     check_counts("clique with a handle", handled_clique(2_000), (2, 202 * 199 / 2, 202))
   })
 

@@ -158,3 +158,37 @@ pub fn add_row(edit links: Links, office_size: Int, count: Int) -> List<List<Int
 
   teams
 }
+
+// The kinds of network that are tried at a size that the tester chooses.
+pub type Shape =
+  | ring
+  | thick_ring
+  | grid
+  | tree
+  | chain
+  | windmill
+  | braid
+  | villages
+  | sparse
+  | dense
+  | teams
+  | nearby
+
+// `size` is roughly how many nodes there are. The two costliest shapes get fewer: `nearby` has half
+// as many, and `dense` has that many links.
+pub fn Shape.links(self, size: Int) -> Links {
+  match self {
+    :ring => ring(size, 1)
+    :thick_ring => ring(size, 5)
+    :grid => grid(size.isqrt())
+    :tree => tree(size)
+    :chain => chain(size / 4)
+    :windmill => windmill(size / 3)
+    :braid => braid(size / 5)
+    :villages => villages(size / 12 * 2)
+    :sparse => scattered(size, 5 * size)
+    :dense => scattered(2 * size.isqrt(), size)
+    :teams => teams(size)
+    :nearby => nearby(size / 2)
+  }
+}
