@@ -1,13 +1,13 @@
 // protected.stet is README.md's example of protected members.
 
 import system { FakeLog, FakeStdout }
+import ./readme { is_in_readme }
 
-const readme: [u8] = embed "../README.md"
 const source: [u8] = embed "protected.stet"
 
+with Console = FakeStdout.new(), Log = FakeLog.new()
+
 test "README.md shows this program, and what it prints" {
-  var stdout = FakeStdout.new()
-  with Console = edit stdout, Log = FakeLog.new() { main() }
-  code = source.utf8_lossy().replace("import cohesion", "import local/cohesion")
-  expect readme.contains("```stet\n{code}```\n```text\n{stdout.out.utf8_lossy()}```\n")
+  main()
+  expect is_in_readme(source, Console.out)
 }

@@ -1,11 +1,14 @@
-// teams.stet is README.md's example, which newcomers copy and then run on their own links.
+// teams.stet is README.md's example of blocks, which newcomers copy and then run on their own
+// links.
 
 import random
 import system { FakeLog, FakeStdout }
+import ./readme { is_in_readme }
 import ../tests/samples { any_links }
 
-const readme: [u8] = embed "../README.md"
 const source: [u8] = embed "teams.stet"
+
+with Console = FakeStdout.new(), Log = FakeLog.new()
 
 fn printed_for(links: [(Text, Text)]) -> Text {
   var stdout = FakeStdout.new()
@@ -14,10 +17,8 @@ fn printed_for(links: [(Text, Text)]) -> Text {
 }
 
 test "README.md shows this program, and what it prints" {
-  var stdout = FakeStdout.new()
-  with Console = edit stdout, Log = FakeLog.new() { main() }
-  code = source.utf8_lossy().replace("import cohesion", "import local/cohesion")
-  expect readme.contains("```stet\n{code}```\n```text\n{stdout.out.utf8_lossy()}```\n")
+  main()
+  expect is_in_readme(source, Console.out)
 }
 
 test "the example copes with a network that's empty or in pieces" {

@@ -1,6 +1,6 @@
 import random
 import ../tests/model { Model, set_of }
-import ../tests/samples { any_links, dominoes, tangled_dominoes }
+import ../tests/samples { all_networks, any_links, dominoes, tangled_dominoes }
 import ../tests/shapes { add_row, braid, clique, from_to, path }
 
 fn outline(size: Size, links: [(Int, Int)]) -> List<Text> {
@@ -51,15 +51,7 @@ test "a node with no links is only in the first block" {
 
 test "every network of up to five nodes has the model's blocks" {
   for size in 0..=5 {
-    pairs = clique(List.filled_by(size, node => node))
-    for chosen in 0..1 << pairs.size {
-      var links = List<(Int, Int)>()
-      for bit, pair in pairs {
-        if (chosen & (1 << bit)) != 0 { links.push(pair) }
-      }
-
-      expect_models_blocks(size, links)
-    }
+    for links in all_networks(size) { expect_models_blocks(size, links) }
   }
 }
 
@@ -83,34 +75,34 @@ test "no block is repeated, or could be larger" (seed: u32) {
   }
 }
 
-// Looks for the children of the whole network. Returns them, and how many times over it had to read
-// the network's nodes, which is a measure of the time that doesn't depend on the machine.
-fn children_and_passes(size: Size, links: [(Int, Int)]) -> (List<List<Int>>, Int) {
+// Looks for the largest groups whose connectivity is above the floor, which is the whole network's
+// unless it's given. Returns them, and how many times over it had to read the network's nodes,
+// which is a measure of the time that doesn't depend on the machine.
+fn groups_and_passes(
+  size: Size,
+  links: [(Int, Int)],
+  given_floor: Size? = none,
+) -> (List<List<Int>>, Int) {
   network = Network.new(size, links)
-  groups_and_passes(network, weakness(network, 0).connectivity)
-}
-
-// Does the same for the groups whose connectivity is above any floor.
-fn groups_and_passes(network: Network, floor: Size) -> (List<List<Int>>, Int) {
-  size = network.size()
-  var children = List<List<Int>>(), pending: List<List<Int>> = [network.nodes()]
+  floor = given_floor else weakness(network, 0).connectivity
+  var groups = List<List<Int>>(), pending: List<List<Int>> = [network.nodes()]
   var positions = List.filled(size, 0), nodes_read = 0
   while pending.pop() is some(members) {
     nodes_read += members.size
     match take examine(network, members, floor, edit positions) {
-      :tough(block) => children.push(block.members)
+      :tough(block) => groups.push(block.members)
       :parts(parts) => pending.append(parts)
     }
   }
 
-  (children.sorted(), nodes_read / size)
+  (groups.sorted(), nodes_read / size)
 }
 
 // Only the cliques at the two ends hang on as few as two links, until those are gone.
 test "a row of cliques, each linked to the next two, doesn't take a pass for each" {
   cliques = List.filled_by(300, i => List.filled_by(5, j => 5 * i + j))
-  (children, passes) = children_and_passes(1500, braid(300))
-  expect children == cliques
+  (groups, passes) = groups_and_passes(1500, braid(300))
+  expect groups == cliques
   expect passes <= 25
 }
 
@@ -119,8 +111,8 @@ test "a row of teams around a head office doesn't take a pass for each" {
   office = from_to(0, 199)
   var links = clique(office)
   teams = add_row(edit links, 200, 1000)
-  (children, passes) = children_and_passes(5200, links)
-  expect children == [office] + teams
+  (groups, passes) = groups_and_passes(5200, links)
+  expect groups == [office] + teams
   expect passes <= 25
 }
 
@@ -128,8 +120,8 @@ test "groups that fall like dominoes are all found in a few passes" (seed: u32) 
   set_time_limit(120s)
   var rng = random.new(seed)
   sample = dominoes(edit rng, 200)
-  (children, passes) = children_and_passes(sample.size, sample.links)
-  expect children == sample.groups
+  (groups, passes) = groups_and_passes(sample.size, sample.links)
+  expect groups == sample.groups
   expect passes <= 25
 }
 
@@ -138,7 +130,7 @@ test "dominoes are found in a few passes, however they're linked to a core" (see
   var rng = random.new(seed)
   floor = rng.between(1, 4)
   sample = tangled_dominoes(edit rng, 300, floor)
-  (groups, passes) = groups_and_passes(Network.new(sample.size, sample.links), floor)
+  (groups, passes) = groups_and_passes(sample.size, sample.links, floor)
   expect groups == sample.groups
   expect passes <= 25
 }

@@ -1,8 +1,8 @@
 import random
 import ./blocks { all_blocks }
 import ../tests/model { Model, set_of }
-import ../tests/samples { any_links, layered_links }
-import ../tests/shapes { clique, ring }
+import ../tests/samples { all_networks, any_links, layered_links, mixed_links }
+import ../tests/shapes { ring }
 
 // Tries each protected node as the seed.
 fn check_against_model(network: Network, smallest: [List<Int>], protected: [Int]) {
@@ -18,13 +18,7 @@ fn check_against_model(network: Network, smallest: [List<Int>], protected: [Int]
 
 test "it agrees with trying every set of nodes, on all networks of up to 5" {
   size = each(2..=5)
-  pairs = clique(List.filled_by(size, node => node))
-  for chosen in 0..1 << pairs.size {
-    var links = List<(Int, Int)>()
-    for at, pair in pairs {
-      if (chosen & (1 << at)) != 0 { links.push(pair) }
-    }
-
+  for links in all_networks(size) {
     network = Network.new(size, links)
     model = Model.new(size, links)
     smallest = model.smallest_separators()
@@ -57,7 +51,7 @@ test "a thick ring is cut at the only two places that aren't protected" {
 test "a block only changes its separator, and only if another has no protected node" (seed: u32) {
   var rng = random.new(seed)
   size = rng.between(2, 11)
-  links = if rng.below(2) == 0 { any_links(edit rng, size) } else { layered_links(edit rng, size) }
+  links = mixed_links(edit rng, size)
   network = Network.new(size, links)
   protected = List.filled_by(rng.below(size), _ => rng.below(size))
   usual = all_blocks(network)

@@ -1,7 +1,7 @@
 import random
 import ../tests/model { Model }
-import ../tests/samples { any_links, layered_links }
-import ../tests/shapes { clique, ring }
+import ../tests/samples { all_networks, any_links, layered_links }
+import ../tests/shapes { ring }
 
 fn check_against_model(size: Size, links: [(Int, Int)]) {
   expected = Model.new(size, links).smallest_separators()
@@ -17,15 +17,7 @@ fn check_against_model(size: Size, links: [(Int, Int)]) {
 
 test "it agrees with trying every set of nodes, on all networks of up to 5" {
   size = each(2..=5)
-  pairs = clique(List.filled_by(size, node => node))
-  for chosen in 0..1 << pairs.size {
-    var links = List<(Int, Int)>()
-    for at, pair in pairs {
-      if (chosen & (1 << at)) != 0 { links.push(pair) }
-    }
-
-    check_against_model(size, links)
-  }
+  for links in all_networks(size) { check_against_model(size, links) }
 }
 
 test "it agrees with trying every set of nodes, on random networks" (seed: u32) {

@@ -2,7 +2,7 @@
 
 import random
 import ../cohesion { Block, Hierarchy, find_blocks, find_weak_spots, index_links }
-import ./samples { any_links, layered_links }
+import ./samples { layered_links, mixed_links }
 import ./shapes { clique, path }
 
 fn separators(found: Hierarchy<Int>) -> List<List<Int>?> {
@@ -67,12 +67,7 @@ test "a separator is in the order of first mention, which the list doesn't affec
 test "only separators change, and just those that a weak spot can replace" (seed: u32) {
   var rng = random.new(seed)
   size = rng.between(2, 40)
-  var links = if rng.below(2) == 0 {
-    any_links(edit rng, size)
-  } else {
-    layered_links(edit rng, size)
-  }
-
+  var links = mixed_links(edit rng, size)
   rng.shuffle(edit links)
   protected = List.filled_by(rng.below(2 * size), _ => rng.below(size + 3))
   usual = find_blocks(links)

@@ -1,11 +1,25 @@
-// Networks that the tests draw from a seed. shapes.stet has those whose shapes are fixed.
+// Many networks for a test to try: all the small ones, or others that it draws from a seed.
+// shapes.stet has those whose shapes are fixed.
 
 import random
-import ./shapes { clique, ring }
+import ./shapes { Links, clique, from_to, ring }
+
+// Returns the links of each network that has this many nodes.
+pub fn all_networks(size: Int) -> List<Links> {
+  pairs = clique(from_to(0, size - 1))
+  List.filled_by(1 << pairs.size, chosen => {
+    var links = Links()
+    for bit, pair in pairs {
+      if (chosen & (1 << bit)) != 0 { links.push(pair) }
+    }
+
+    links
+  })
+}
 
 // Links each pair of nodes with a chance of `percent`.
-pub fn random_links(edit rng: random.Rng, size: Int, percent: Int) -> List<(Int, Int)> {
-  var links = List<(Int, Int)>()
+pub fn random_links(edit rng: random.Rng, size: Int, percent: Int) -> Links {
+  var links = Links()
   for b in 0..size {
     for a in 0..b {
       if rng.below(100) < percent { links.push((a, b)) }
@@ -17,8 +31,8 @@ pub fn random_links(edit rng: random.Rng, size: Int, percent: Int) -> List<(Int,
 
 // Overlapping clumps, with a few stray links. Unlike a purely random network, this often has a
 // separator that's smaller than any node's set of neighbors.
-pub fn clumpy_links(edit rng: random.Rng, size: Int) -> List<(Int, Int)> {
-  var nodes = List.filled_by(size, node => node), links = List<(Int, Int)>()
+pub fn clumpy_links(edit rng: random.Rng, size: Int) -> Links {
+  var nodes = List.filled_by(size, node => node), links = Links()
   rng.shuffle(edit nodes)
   var start = 0, end = 0
   while end < size {
@@ -32,7 +46,7 @@ pub fn clumpy_links(edit rng: random.Rng, size: Int) -> List<(Int, Int)> {
 }
 
 // Either kind of network, at any density.
-pub fn any_links(edit rng: random.Rng, size: Int) -> List<(Int, Int)> {
+pub fn any_links(edit rng: random.Rng, size: Int) -> Links {
   if rng.below(3) > 0 { return clumpy_links(edit rng, size) }
   percent = rng.between(10, 100)
   random_links(edit rng, size, percent)
@@ -40,8 +54,8 @@ pub fn any_links(edit rng: random.Rng, size: Int) -> List<(Int, Int)> {
 
 // Layers of a few nodes in a row or a ring, which are joined by a link from each node to the next
 // layer, and by others at random. These have many smallest separators, which cross each other.
-pub fn layered_links(edit rng: random.Rng, size: Int) -> List<(Int, Int)> {
-  var nodes = List.filled_by(size, node => node), links = List<(Int, Int)>()
+pub fn layered_links(edit rng: random.Rng, size: Int) -> Links {
+  var nodes = List.filled_by(size, node => node), links = Links()
   rng.shuffle(edit nodes)
   width = rng.between(1, 4)
   percent = rng.between(0, 40)
@@ -59,7 +73,12 @@ pub fn layered_links(edit rng: random.Rng, size: Int) -> List<(Int, Int)> {
   links
 }
 
-pub data Dominoes { size: Int, links: List<(Int, Int)>, groups: List<List<Int>> }
+// Any of the kinds above.
+pub fn mixed_links(edit rng: random.Rng, size: Int) -> Links {
+  if rng.below(2) == 0 { any_links(edit rng, size) } else { layered_links(edit rng, size) }
+}
+
+pub data Dominoes { size: Int, links: Links, groups: List<List<Int>> }
 
 // A row of tough groups that can only be cut off one after another, since each is held by the ones
 // next to it. The groups are cliques or thick rings, of mixed sizes. They may also each have a link

@@ -3,7 +3,7 @@
 import random
 import ../cohesion { WeakSpot, WeakSpotReport, find_blocks, find_weak_spots, index_links }
 import ./model { Model, set_of }
-import ./samples { any_links, layered_links }
+import ./samples { mixed_links }
 import ./shapes { clique, from_to, path }
 
 fn ask(links: [(Int, Int)], group: [Int], limit: Size = 10_000) -> WeakSpotReport<Int> {
@@ -105,7 +105,7 @@ test "the limit is 10,000 unless it's given" {
   expect report.weak_spots.size == 10_000 and not report.is_complete
 }
 
-// The answer in the ticket's words, from trying every set of members.
+// The answer that README.md describes, from trying every set of members.
 fn modeled(links: [(Int, Int)], group: [Int]) -> WeakSpotReport<Int> {
   var members = List<Int>()
   for node in group { members.push_unique(node) }
@@ -124,10 +124,6 @@ fn modeled(links: [(Int, Int)], group: [Int]) -> WeakSpotReport<Int> {
     }),
     key_members: members.filter(node => found.any(one => one.separator.has(node))),
   }
-}
-
-fn mixed_links(edit rng: random.Rng, size: Int) -> List<(Int, Int)> {
-  if rng.below(2) == 0 { any_links(edit rng, size) } else { layered_links(edit rng, size) }
 }
 
 test "any group's answer is the model's, whatever the limit" (seed: u32) {
