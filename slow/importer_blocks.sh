@@ -5,18 +5,9 @@
 #
 # That takes over a minute with an empty cache, so the gate doesn't run it. Run it from the package's
 # folder after changing a proof.
-set -eu
+. test/support/importing.sh
 
-package=$PWD
-folder=$(mktemp -d)
-trap 'rm -rf "$folder"' EXIT
-cd "$folder"
-stet new app tool empty > /dev/null
-cd app
-
-stet add "$package" local/cohesion
-
-cat > src/main.stet <<'END'
+check_importer "[1, 1, 1, 1] 1" <<END
 import local/cohesion { Hierarchy }
 
 data Person { name: Text, age: u8 }
@@ -29,30 +20,8 @@ fn count_blocks(links: [(Int, Int)]) -> Int {
 }
 
 fn pair<Node: Key + Copy + Owned>(a: Node, b: Node) -> Hierarchy<Node> {
-  claim never panics
   claim terminates
-  claim result.blocks.size > 0 and result.blocks[0].members.has(a)
-  claim result.levels.has(a) and result.depths.has(a)
-  claim every at in 1..result.blocks.size { result.blocks[at - 1].depth <= result.blocks[at].depth }
-  claim every block in result.blocks {
-    if block.separator is some(nodes) { nodes.size == block.connectivity }
-  }
-
-  claim every block in result.blocks {
-    if block.parent is some(up) { block.connectivity > result.blocks[up].connectivity }
-  }
-
-  claim every i, inner in result.blocks {
-    every j, outer in result.blocks {
-      if i != j and every node in inner.members { outer.members.has(node) } {
-        inner.connectivity > outer.connectivity and inner.parent is not none
-      }
-    }
-  }
-
-  claim every block in result.blocks { block.spares_if_it_can([(a, b)], [b]) }
-
-  cohesion.find_blocks([(a, b)], protected: [b])
+$pair_body
 }
 
 fn level<Node: Key + Copy + Owned>(a: Node, b: Node) -> Int { pair(a, b).levels[a] }
@@ -64,7 +33,3 @@ fn main() {
   Console.print("{levels.list()} {count_blocks([])}")
 }
 END
-
-stet prove
-stet release
-test "$(out/main)" = "[1, 1, 1, 1] 1"

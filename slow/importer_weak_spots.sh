@@ -1,35 +1,15 @@
 #!/bin/sh
 # As importer_blocks.sh, but this program's claims rest on those of find_weak_spots.
-set -eu
+. test/support/importing.sh
 
-package=$PWD
-folder=$(mktemp -d)
-trap 'rm -rf "$folder"' EXIT
-cd "$folder"
-stet new app tool empty > /dev/null
-cd app
-
-stet add "$package" local/cohesion
-
-cat > src/main.stet <<'END'
+check_importer "[2] Bo [40]" <<END
 import local/cohesion { WeakSpotReport }
 
 data Person { name: Text, age: u8 }
 
 fn chain<Node: Key + Copy + Owned>(a: Node, b: Node, c: Node) -> WeakSpotReport<Node> {
-  claim never panics
   claim terminates
-  claim result.weak_spots.size <= 5 and (result.is_complete or result.weak_spots.size == 5)
-  claim result.key_members.all_distinct(member => member)
-  claim every spot in result.weak_spots {
-    spot.separator.size == result.connectivity and spot.cut_off.size > 0
-  }
-
-  claim every at in 1..result.weak_spots.size {
-    result.weak_spots[at - 1].cut_off_count >= result.weak_spots[at].cut_off_count
-  }
-
-  cohesion.find_weak_spots(cohesion.index_links([(a, b), (b, c)]), [a, b, c], limit: 5)
+$chain_body
 }
 
 fn main() {
@@ -42,7 +22,3 @@ fn main() {
   Console.print("{numbers} {names.join(" ")} {ages}")
 }
 END
-
-stet prove
-stet release
-test "$(out/main)" = "[2] Bo [40]"

@@ -2,18 +2,10 @@
 # Adds the package to a new program, as a user would, and checks that the program can be released.
 # The package's own proofs don't show that. The other importer scripts, here and in slow/, do the
 # same for programs whose own claims rest on the package's.
-set -eu
+. test/support/importing.sh
 
-package=$PWD
-folder=$(mktemp -d)
-trap 'rm -rf "$folder"' EXIT
-cd "$folder"
-stet new app tool empty > /dev/null
-cd app
-
-stet add "$package" local/cohesion
-
-cat > src/main.stet <<'END'
+check_importer "[1, 1, 1, 1] 1
+1" <<END
 import local/cohesion
 
 data Person { name: Text, age: u8 }
@@ -35,8 +27,3 @@ fn main() {
   Console.print("{report.connectivity}")
 }
 END
-
-stet prove
-stet release
-test "$(out/main)" = "[1, 1, 1, 1] 1
-1"
