@@ -8,7 +8,7 @@ must terminate
 
 import ./cohesion { Block, Hierarchy, WeakSpotReport, find_blocks, find_weak_spots, index_links }
 import ./src/divisions { Division }
-import ./src/groups { are_all_linked, divides, have_same_nodes, share_no_node }
+import ./src/groups { divides, have_same_nodes, share_no_node }
 import ./src/levels { are_highest }
 import ./src/network { is_listed }
 import ./src/numbering { survey }

@@ -13,7 +13,7 @@ import ./divisions {
 }
 import ./flows { Flow, bottleneck_is_narrow }
 import ./groups { is_within }
-import ./network { Network, is_rising }
+import ./network { Network }
 
 pub data Fan { network: read Network, flow: read Flow, source: Int, is_target: [Bool] }
 

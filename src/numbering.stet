@@ -7,7 +7,7 @@ import ./blocks {
   Block, all_blocks, are_breadth_first, are_listed_once, are_maximal, are_nested,
   have_nearest_parents, miss_nothing,
 }
-import ./divisions { Division, spares }
+import ./divisions { Division }
 import ./groups { Group, is_within, members_are_linked, share_no_node, splits_with }
 import ./network { Network, is_listed, is_rising }
 import ./protection { is_protected_form, is_unavoidable, protect }

@@ -3,8 +3,7 @@
 
 import ./divisions { Division, is_clean, is_complete, is_separator, is_side, splits, withstands }
 import ./groups {
-  Group, are_all_linked, divides, is_measured, is_split_by, is_whole_side, is_within,
-  stays_connected,
+  Group, divides, is_measured, is_split_by, is_whole_side, is_within, stays_connected,
 }
 import ./network { Network, is_listed }
 

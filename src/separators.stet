@@ -10,7 +10,7 @@ part proofs/separators
 import ./anchors { Anchors }
 import ./bottlenecks { Fan, Side, is_found }
 import ./divisions {
-  Division, are_separators, has_at_least, is_in_a_separator, is_tied, splits, strands, withstands,
+  Division, are_separators, has_at_least, is_in_a_separator, splits, strands, withstands,
 }
 import ./fans { Cut, FanSearch, count_targets, has_direct_fan }
 import ./flows { paths_tie }

@@ -2,21 +2,20 @@
 
 part proofs/weak_spots
 
-import ./bottlenecks { is_found }
 import ./connectivity { weakness }
 import ./divisions {
-  Division, are_separators, is_clean, is_complete, is_in_a_separator, is_separator, is_side,
-  split_alike, splits, splits_alike, withstands,
+  Division, are_separators, is_clean, is_complete, is_separator, is_side, split_alike, splits,
+  splits_alike, withstands,
 }
 import ./groups {
-  are_all_linked, divides, have_same_nodes, splits_with, is_whole_side, is_within, share_no_node,
+  are_all_linked, have_same_nodes, splits_with, is_whole_side, is_within, share_no_node,
   stays_connected,
 }
 import ./link_index { LinkIndex }
 import ./network { Network, is_rising }
 import ./renaming {
   is_renaming, measured_alike, named_division, numbered_division, renamed, side_alike,
-  splits_when_named, splits_when_numbered, stands_for, whole_is_measured, within_alike,
+  splits_when_named, splits_when_numbered, stands_for, whole_is_measured,
 }
 import ./separators { Separators, smallest_separators }
 import ./splitting { nodes_marked, sides }
