@@ -203,7 +203,7 @@ internal fn Fan.list_separators(self, edit side: Side, limit: Size, edit found: 
     beyond = @pass_next_node(branch, edit side)
     pending.push(Branch { ..branch, pinned: branch.pinned + 1 })
     if beyond is some(next) { pending.push(next) }
-    proof still_on_track(self, stack, nodes, beyond, pending, side.nodes, listed)
+    proof fork_is_on_track(self, stack, nodes, beyond, pending, side.nodes, listed)
     proof fewer_branches(@network, stack, beyond, pending)
   }
 }

@@ -12,8 +12,8 @@ part proofs/connectivity
 
 import ./anchors { Anchors }
 import ./divisions {
-  Division, has_at_least, is_complete, is_separator, is_tied, splits, splits_alike, stay_together,
-  stays_with, withstands,
+  Division, has_at_least, is_clique, is_separator, is_tied, small_separators_agree, splits,
+  stay_together, stays_with, withstands,
 }
 import ./fans { Cut, FanSearch, count_targets, has_direct_fan }
 import ./groups { one_is_left }
@@ -30,7 +30,7 @@ pub spec fn Weakness.is_right(self, network: Network, floor: Int) -> Bool {
     and match @separator {
       some(nodes) =>
         is_rising(nodes) and nodes.size == @connectivity and is_separator(network, nodes)
-      none => @connectivity == max(network.size() - 1, 0) and is_complete(network)
+      none => @connectivity == max(network.size() - 1, 0) and is_clique(network)
     }
 }
 
@@ -51,7 +51,7 @@ pub fn weakness(network: Network, floor: Size) -> Weakness {
       found = weakness_as_given(thin, floor)
 
       // Both networks have the same separators of up to k nodes.
-      proof splits_alike(thin, network, k)
+      proof small_separators_agree(thin, network, k)
       if found.connectivity <= k { return found }
       k *= 2
     }
@@ -69,7 +69,7 @@ fn weakness_as_given(network: Network, floor: Size) -> Weakness {
 
   var best = Cut { separator: network.neighbors[least_linked], side: [least_linked] }
   if best.separator.size == network.size() - 1 {
-    proof full_rows_are_complete(network)
+    proof full_rows_make_a_clique(network)
     return Weakness { connectivity: best.separator.size, separator: none }
   }
 

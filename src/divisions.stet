@@ -33,7 +33,8 @@ pub spec fn is_separator(network: Network, nodes: [Int]) -> Bool {
     and any division: Division<Int> { division.removed == nodes and splits(network, division) }
 }
 
-pub spec fn is_complete(network: Network) -> Bool {
+// All the nodes are linked to each other.
+pub spec fn is_clique(network: Network) -> Bool {
   every a, row in network.neighbors {
     every b in 0..network.size() { a == b or row.has(b) }
   }
@@ -87,14 +88,15 @@ pub spec fn has_at_least(flags: [Bool], k: Int) -> Bool {
 }
 
 // Without any `k` nodes or fewer, both networks fall into the same sides.
-pub spec fn split_alike(a: Network, b: Network, k: Int) -> Bool {
+pub spec fn have_same_sides(a: Network, b: Network, k: Int) -> Bool {
   a.size() == b.size() and every division: Division<Int> {
     division.removed.size > k or is_clean(a, division) == is_clean(b, division)
   }
 }
 
-pub proof fn splits_alike(thin: Network, network: Network, k: Int) {
-  require split_alike(thin, network, k)
+// Two such networks have the same separators of up to `k` nodes.
+pub proof fn small_separators_agree(thin: Network, network: Network, k: Int) {
+  require have_same_sides(thin, network, k)
   claim every division: Division<Int> {
     division.removed.size > k or splits(thin, division) == splits(network, division)
   }

@@ -377,7 +377,7 @@ fn FanSearch.cut_around_reached(edit self, network: Network) -> Cut {
     }
 
     for neighbor in network.neighbors[node] {
-      invariant is_border(separator, side, old @distance, @distance, network)
+      invariant has_spent_border(separator, side, old @distance, @distance, network)
 
       if @distance[neighbor] != unreached { continue }
       @distance[neighbor] = spent

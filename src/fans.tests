@@ -2,8 +2,8 @@ import random
 import ../tests/samples { random_links }
 import ../tests/shapes { path }
 
-// Each path runs from a target back to a neighbor of the source.
-data Fan { paths: List<List<Int>>, bottleneck: Cut? }
+// What a search found. Each path runs from a target back to a neighbor of the source.
+data Outcome { paths: List<List<Int>>, bottleneck: Cut? }
 
 // Searches as `find_bottleneck` does, and reads off the paths before they're cleared.
 fn FanSearch.find(
@@ -12,7 +12,7 @@ fn FanSearch.find(
   source: Int,
   is_target: [Bool],
   wanted: Size,
-) -> Fan {
+) -> Outcome {
   bottleneck = @widen(network, source, is_target, wanted)
   paths = @flow.ends.map(end => {
     var nodes = List<Int>(), node = end
@@ -26,10 +26,10 @@ fn FanSearch.find(
 
   @flow.clear()
   expect @find_bottleneck(network, source, is_target, wanted) == bottleneck
-  Fan { paths, bottleneck }
+  Outcome { paths, bottleneck }
 }
 
-fn fan_to(network: Network, targets: [Int], wanted: Size) -> Fan {
+fn fan_to(network: Network, targets: [Int], wanted: Size) -> Outcome {
   var search = FanSearch.new(network)
   search.find(network, 0, List.filled_by(network.size(), node => targets.has(node)), wanted)
 }
@@ -46,7 +46,7 @@ test "two routes that meet in one node count as one" {
 test "an early path is moved out of the way of a later one" {
   links = path([0, 1, 2, 3, 4]) + path([0, 5, 6, 7, 3]) + path([1, 8, 9, 10, 11, 12])
   fan = fan_to(Network.new(13, links), [4, 12], 2)
-  expect fan == Fan { paths: [[4, 3, 7, 6, 5], [12, 11, 10, 9, 8, 1]], bottleneck: none }
+  expect fan == Outcome { paths: [[4, 3, 7, 6, 5], [12, 11, 10, 9, 8, 1]], bottleneck: none }
 }
 
 // A fan and a cut of the same size show that neither can be bettered, so this needs no model.

@@ -12,7 +12,7 @@ import ./groups { Group, is_within, members_are_linked, share_no_node, splits_wi
 import ./network { Network, is_listed, is_rising }
 import ./protection { is_protected_form, is_unavoidable, protect }
 import ./renaming {
-  divides_alike, numbered_division, is_renaming, measured_alike, numbered_group, renamed,
+  divides_alike, is_renaming, measured_alike, numbered_division, numbered_group, renamed,
   stands_for, tough_alike, within_alike,
 }
 

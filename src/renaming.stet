@@ -1,7 +1,7 @@
 // Carries facts between a network of numbered nodes and the links that it stands for. That's needed
 // twice: a piece's nodes stand for the whole network's, and those stand for the caller's.
 
-import ./divisions { Division, is_clean, is_complete, is_separator, is_side, splits, withstands }
+import ./divisions { Division, is_clean, is_clique, is_separator, is_side, splits, withstands }
 import ./groups {
   Group, divides, is_measured, is_split_by, is_whole_side, is_within, stays_connected,
 }
@@ -181,7 +181,7 @@ pub proof fn whole_is_measured(network: Network, k: Int, separator: List<Int>?) 
   require withstands(network, k)
   require match separator {
     some(nodes) => nodes.size == k and is_separator(network, nodes)
-    none => k == max(network.size() - 1, 0) and is_complete(network)
+    none => k == max(network.size() - 1, 0) and is_clique(network)
   }
 
   claim is_measured(network.links(), range_list(0, network.size()), k, separator)

@@ -6,14 +6,14 @@
 
 part proofs/thinning
 
-import ./divisions { Division, is_clean, split_alike }
+import ./divisions { Division, have_same_sides, is_clean }
 import ./network { Network, is_listed }
 
 // Returns a network with at most k + 1 links for each node. Without any k nodes or fewer, it falls
 // into just the same sides as this one does.
 internal fn thinned(network: Network, k: Size) -> Network {
   proved require k < network.size()
-  claim split_alike(result, network, k)
+  claim have_same_sides(result, network, k)
 
   var queue = Queue.new(network, k + 1), kept = List<(Int, Int)>()
   loop {

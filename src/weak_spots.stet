@@ -4,11 +4,11 @@ part proofs/weak_spots
 
 import ./connectivity { weakness }
 import ./divisions {
-  Division, are_separators, is_clean, is_complete, is_separator, is_side, split_alike, splits,
-  splits_alike, withstands,
+  Division, are_separators, have_same_sides, is_clean, is_clique, is_separator, is_side,
+  small_separators_agree, splits, withstands,
 }
 import ./groups {
-  are_all_linked, have_same_nodes, splits_with, is_whole_side, is_within, share_no_node,
+  are_all_linked, have_same_nodes, is_whole_side, is_within, share_no_node, splits_with,
   stays_connected,
 }
 import ./link_index { LinkIndex }
@@ -154,7 +154,7 @@ pub fn report_on<Node: Key + Copy + Owned>(
 
   // Each weak spot takes a pass over the links, so it pays to have few.
   thin = thinned(network, connectivity)
-  proof splits_alike(thin, network, connectivity)
+  proof small_separators_agree(thin, network, connectivity)
   separators = smallest_separators(thin, connectivity, limit)
   report = describe(thin, separators, names, connectivity, limit)
   proof spots_are_right(thin, network, names, links, separators, limit, report)

@@ -185,7 +185,7 @@ spec fn has_forked(stack: [Branch], beyond: Branch?, pending: [Branch]) -> Bool 
     }
 }
 
-proof fn still_on_track(
+proof fn fork_is_on_track(
   fan: Fan,
   stack: [Branch],
   before: [Int],

@@ -1,8 +1,8 @@
 part of connectivity
 
-proof fn full_rows_are_complete(network: Network) {
+proof fn full_rows_make_a_clique(network: Network) {
   require every row in network.neighbors { row.size >= network.size() - 1 }
-  claim is_complete(network)
+  claim is_clique(network)
 
   prove every a, row in network.neighbors {
     every b in 0..network.size() { a == b or row.has(b) }

@@ -152,7 +152,7 @@ proof fn no_target_is_missed(
 }
 
 // The separator has the neighbors of `side` that were unreached, and are now spent.
-spec fn is_border(
+spec fn has_spent_border(
   separator: [Int],
   side: [Int],
   before: [Int],

@@ -119,7 +119,7 @@ proof fn thin_is_alike(thin: Network, network: Network, k: Int, kept: [(Int, Int
 
   require every link in kept { network.is_linked(link.0, link.1) }
   require loses_nothing(network, k, kept, queue.is_waiting, queue.scores)
-  claim split_alike(thin, network, k)
+  claim have_same_sides(thin, network, k)
 
   prove every division: Division<Int> {
     if is_clean(thin, division) { is_clean_of(division, kept) }

@@ -97,7 +97,7 @@ spec fn WeakSpot.is_at<Node: Key + Copy>(
 }
 
 proof fn thin_side_is_whole(thin: Network, network: Network, separator: [Int], side: [Int]) {
-  require split_alike(thin, network, separator.size), is_side(thin, separator, side)
+  require have_same_sides(thin, network, separator.size), is_side(thin, separator, side)
   require thin.has_nodes(separator), is_rising(separator)
   claim is_side(network, separator, side) and side.size <= network.size()
 
@@ -114,7 +114,7 @@ proof fn spot_is_right<Node: Key + Copy>(
   sides: [List<Int>],
   spot: WeakSpot<Node>,
 ) {
-  require stands_for(network, names, links), split_alike(thin, network, separator.size)
+  require stands_for(network, names, links), have_same_sides(thin, network, separator.size)
   require is_rising(separator), are_all_sides(sides, thin, separator)
   require spot.is_named(separator, sides, names)
   claim spot.is_right(links, names)
@@ -192,7 +192,7 @@ proof fn spots_are_right<Node: Key + Copy>(
   limit: Int,
   report: WeakSpotReport<Node>,
 ) {
-  require stands_for(network, names, links), split_alike(thin, network, report.connectivity)
+  require stands_for(network, names, links), have_same_sides(thin, network, report.connectivity)
   require separators.are_real(thin, report.connectivity),
     report.describes(thin, separators, names, limit)
   claim every spot in report.weak_spots {
@@ -220,7 +220,7 @@ proof fn weakness_is_measured<Node: Key + Copy>(
   require stands_for(network, names, links), withstands(network, k)
   require match separator {
     some(nodes) => nodes.size == k and is_separator(network, nodes)
-    none => k == max(network.size() - 1, 0) and is_complete(network)
+    none => k == max(network.size() - 1, 0) and is_clique(network)
   }
 
   claim stays_connected(links, names, k)
@@ -280,7 +280,7 @@ spec fn is_reported<Node: Key + Copy>(
 ) -> Bool {
   k = report.connectivity
   stands_for(network, names, links)
-    and split_alike(thin, network, k)
+    and have_same_sides(thin, network, k)
     and separators.are_real(thin, k)
     and report.describes(thin, separators, names, limit)
     and every division: Division<Int> {
@@ -374,7 +374,7 @@ proof fn key_members_are_exact<Node: Key + Copy>(
   claim report.has_exact_key_members(links, names)
 
   k = report.connectivity
-  splits_alike(thin, network, k)
+  small_separators_agree(thin, network, k)
   prove every inner: Division<Int> {
     if inner.removed.size <= k and splits(thin, inner) {
       splits_with(links, names, named_division(inner, names), k) and every node, name in names {
