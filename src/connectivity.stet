@@ -11,11 +11,12 @@
 part proofs/connectivity
 
 import ./anchors { Anchors }
+import ./cuts { Cut }
 import ./divisions {
   Division, has_at_least, is_clique, is_separator, is_tied, small_separators_agree, splits,
   stay_together, stays_with, withstands,
 }
-import ./fans { Cut, FanSearch, count_targets, has_direct_fan }
+import ./fans { FanSearch, count_targets, has_direct_fan }
 import ./groups { one_is_left }
 import ./network { Network, is_rising }
 import ./thinning { thinned }

@@ -6,43 +6,11 @@
 
 part proofs/fans
 
+import ./cuts { Cut }
 import ./divisions { Division, has_at_least, is_tied }
 import ./flows { Flow, bottleneck_is_narrow, choices, paths_tie, rerouting_moves_tip }
 import ./groups { one_is_left }
 import ./network { Network }
-
-pub data Cut { separator: List<Int>, side: List<Int> }
-
-// No node is in the cut twice, and every link that leaves its side goes to its separator.
-pub spec fn Cut.is_sealed(self, network: Network) -> Bool {
-  network.has_nodes(@side)
-    and network.has_nodes(@separator)
-    and @side.size > 0
-    and @side.all_distinct(node => node)
-    and @separator.all_distinct(node => node)
-    and (every node in @separator { not @side.has(node) })
-    and every node in @side {
-      every next in network.neighbors[node] { @side.has(next) or @separator.has(next) }
-    }
-}
-
-// Some node is beyond the cut, so its separator splits the network.
-pub spec fn Cut.is_real(self, network: Network) -> Bool {
-  @is_sealed(network)
-    and any node in 0..network.size() { not @side.has(node) and not @separator.has(node) }
-}
-
-// The separator has only neighbors of the side.
-pub spec fn Cut.is_tight(self, network: Network) -> Bool {
-  every node in @separator {
-    any inner in @side { network.is_linked(inner, node) }
-  }
-}
-
-// The cut keeps the source from all the targets, other than those in its separator.
-pub spec fn Cut.blocks(self, network: Network, source: Int, is_target: [Bool]) -> Bool {
-  @is_sealed(network) and @side.has(source) and every node in @side { is_target.get(node) == false }
-}
 
 // Whether the node has `k` neighbors that are targets, which is a fan that needs no search.
 pub fn has_direct_fan(network: Network, node: Int, is_target: [Bool], k: Size) -> Bool {

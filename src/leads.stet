@@ -7,7 +7,8 @@
 // equally. All this only affects the speed, since the next pass finds whatever was missed.
 
 import splitmix
-import ./fans { Cut, FanSearch }
+import ./cuts { Cut }
+import ./fans { FanSearch }
 import ./network { Network }
 
 pub type Leads { search: FanSearch, scales: List<Scale>, patience: Size }

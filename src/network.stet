@@ -90,6 +90,19 @@ internal fn Network.flags(self, nodes: [Int]) -> List<Bool> {
   flags
 }
 
+// Returns the nodes whose flag equals `mark`, in rising order.
+pub fn nodes_marked(flags: [Bool], mark: Bool) -> List<Int> {
+  claim is_rising(result) and result.size == flags.count(flag => flag == mark)
+  claim every node: Int { result.has(node) == (flags.get(node) == mark) }
+
+  var nodes = List<Int>()
+  for node, flag in flags {
+    if flag == mark { nodes.push(node) }
+  }
+
+  nodes
+}
+
 pub spec fn Network.is_linked(self, a: Int, b: Int) -> Bool {
   0 <= a < @size() and @neighbors[a].has(b)
 }

@@ -9,10 +9,11 @@ part proofs/separators
 
 import ./anchors { Anchors }
 import ./bottlenecks { Fan, Side, is_found }
+import ./cuts { Cut }
 import ./divisions {
   Division, are_separators, has_at_least, is_in_a_separator, splits, strands, withstands,
 }
-import ./fans { Cut, FanSearch, count_targets, has_direct_fan }
+import ./fans { FanSearch, count_targets, has_direct_fan }
 import ./flows { paths_tie }
 import ./groups { one_is_left }
 import ./network { Network }

@@ -6,13 +6,15 @@
 part proofs/splitting
 
 import ./anchors { Anchors }
-import ./divisions { Division, has_at_least, is_clean, is_separator, is_side }
-import ./fans { Cut, FanSearch, count_targets, has_direct_fan }
+import ./cuts { Cut, are_flagged, are_small_cuts, keep_clear }
+import ./divisions { Division, has_at_least, is_separator }
+import ./fans { FanSearch, count_targets, has_direct_fan }
 import ./groups {
   Group, divides, is_in_one_of, is_within, member_has_k_neighbors, members_are_linked, one_is_left,
 }
 import ./leads { Leads }
-import ./network { Network, is_listed, is_rising }
+import ./network { Network, is_listed, is_rising, nodes_marked }
+import ./sides { sides_without }
 
 // Given a separator of at most `floor` nodes, returns smaller parts of the network, each in rising
 // order. Every group whose connectivity is above `floor` is in exactly one of them.
@@ -25,8 +27,8 @@ internal fn split(network: Network, separator: [Int], floor: Size) -> List<List<
   kept = well_linked(network, floor)
   if kept.size < network.size() { return [kept] }
 
-  var cuts = shed_fringe(network, floor)
-  if cuts.is_empty() { cuts = sides(network, separator) }
+  var cuts = fringe_cuts(network, floor)
+  if cuts.is_empty() { cuts = sides_without(network, separator) }
   parts_around(network, cuts, floor)
 }
 
@@ -160,24 +162,12 @@ fn well_linked(network: Network, floor: Size) -> List<Int> {
   nodes_marked(is_kept, true)
 }
 
-pub fn nodes_marked(flags: [Bool], mark: Bool) -> List<Int> {
-  claim is_rising(result) and result.size == flags.count(flag => flag == mark)
-  claim every node: Int { result.has(node) == (flags.get(node) == mark) }
-
-  var nodes = List<Int>()
-  for node, flag in flags {
-    if flag == mark { nodes.push(node) }
-  }
-
-  nodes
-}
-
 // Finds many cuts in one pass, since a large network can have thousands of small groups that hang
 // on a few nodes each. No two of them share a node of either's side.
 //
 // It misses a separator that has one of the first few anchors on each side. Those sides are likely
 // to be large, so splitting at one separator is then good progress.
-fn shed_fringe(network: Network, floor: Size) -> List<Cut> {
+fn fringe_cuts(network: Network, floor: Size) -> List<Cut> {
   proved require floor < network.size()
   claim are_small_cuts(result, network, floor) and every cut in result { cut.is_real(network) }
 
@@ -207,72 +197,4 @@ fn shed_fringe(network: Network, floor: Size) -> List<Cut> {
   }
 
   cuts
-}
-
-// Returns a cut for each side that's left when the separator is removed.
-internal fn sides(network: Network, separator: [Int]) -> List<Cut> {
-  proved require is_separator(network, separator), is_rising(separator)
-  claim result.size > 0 and are_small_cuts(result, network, separator.size)
-  claim every cut in result {
-    cut.is_real(network) and is_side(network, separator, cut.side)
-  }
-
-  claim every node in 0..network.size() {
-    separator.has(node) or any cut in result { cut.side.has(node) }
-  }
-
-  var is_placed = network.flags(separator), cuts = List<Cut>()
-  for start in 0..network.size() {
-    invariant are_small_cuts(cuts, network, separator.size) and are_flagged(cuts, is_placed)
-    invariant every cut in cuts {
-      cut.is_real(network) and every node in cut.side { not separator.has(node) }
-    }
-
-    invariant every node, flag in is_placed {
-      if flag {
-        separator.has(node) or any cut in cuts { cut.side.has(node) }
-      } else {
-        node >= start
-      }
-    }
-
-    if is_placed[start] { continue }
-    spec before = is_placed
-    cut = Cut { separator, side: spread(network, start, edit is_placed) }
-    proof side_is_a_cut(network, start, cut, before, is_placed)
-    cuts.push(cut)
-  }
-
-  cuts
-}
-
-// Marks and returns the nodes that `start` can reach without going through a marked one.
-fn spread(network: Network, start: Int, edit is_marked: [Bool]) -> List<Int> {
-  require is_marked.size == network.size(), is_marked.get(start) == false
-  claim has_spread(result, network, start, old is_marked, is_marked)
-  claim every node in result {
-    every next in network.neighbors[node] { is_marked[next] }
-  }
-
-  var reached: List<Int> = [start], at = 0
-  is_marked[start] = true
-  while at < reached.size {
-    decreases network.size() - at
-
-    proof pigeonhole_in_range(reached, node => node, 0, network.size())
-    spec earlier = reached
-    for done, neighbor in network.neighbors[reached[at]] {
-      invariant has_spread(reached, network, start, old is_marked, is_marked)
-        and earlier.is_prefix_of(reached)
-      invariant every i in 0..done { is_marked[network.neighbors[earlier[at]][i]] }
-
-      if is_marked[neighbor] { continue }
-      is_marked[neighbor] = true
-      reached.push(neighbor)
-    }
-
-    at += 1
-  }
-
-  reached
 }

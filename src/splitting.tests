@@ -7,7 +7,8 @@ test "a whole tail is dropped at once" {
 
 test "each side comes with the separator" {
   network = Network.new(6, path([0, 1, 2, 3, 4]) + [(2, 5)])
-  expect parts_around(network, sides(network, [2]), 1) == [[0, 1, 2], [2, 3, 4], [2, 5], [2]]
+  expect parts_around(network, sides_without(network, [2]), 1)
+    == [[0, 1, 2], [2, 3, 4], [2, 5], [2]]
 }
 
 test "many small groups are cut off in one pass" {
@@ -17,11 +18,11 @@ test "many small groups are cut off in one pass" {
   // The blades that have the first two anchors are left together, as the last part.
   first_anchors = Anchors.new(network).order[..2].filter(node => node != 0)
   left = Set.of(blades.filter(blade => blade.any(node => first_anchors.has(node))).flatten())
-  parts = parts_around(network, shed_fringe(network, 1), 1)
+  parts = parts_around(network, fringe_cuts(network, 1), 1)
   expect parts[parts.size - 1] == left.keys().sorted()
   expect parts[..parts.size - 1].sorted() == blades.filter(blade => not left.has(blade[1]))
 }
 
 test "nothing is cut off from a tough network" {
-  expect shed_fringe(Network.new(30, ring(30, 2)), 3).is_empty()
+  expect fringe_cuts(Network.new(30, ring(30, 2)), 3).is_empty()
 }

@@ -12,13 +12,13 @@ import ./groups {
   stays_connected,
 }
 import ./link_index { LinkIndex }
-import ./network { Network, is_rising }
+import ./network { Network, is_rising, nodes_marked }
 import ./renaming {
   is_renaming, measured_alike, named_division, numbered_division, renamed, side_alike,
   splits_when_named, splits_when_numbered, stands_for, whole_is_measured,
 }
 import ./separators { Separators, smallest_separators }
-import ./splitting { nodes_marked, sides }
+import ./sides { sides_without }
 import ./thinning { thinned }
 
 // A smallest separator of a group. Without it, the other members fall into two or more sides. The
@@ -227,7 +227,7 @@ fn sides_by_size(network: Network, separator: [Int]) -> List<List<Int>> {
   claim are_all_sides(result, network, separator)
 
   // They're found in the order of their earliest nodes, and the sort keeps that for ties.
-  var found = sides(network, separator).map(cut => cut.side)
+  var found = sides_without(network, separator).map(cut => cut.side)
   found.sort_by_int(side => -side.size)
   prove fit_in(found, network.size())
   for at in 1..found.size {

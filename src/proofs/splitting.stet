@@ -48,26 +48,6 @@ proof fn dropping_costs_one_link(network: Network, is_kept: [Bool], node: Int) {
   }
 }
 
-spec fn are_small_cuts(cuts: [Cut], network: Network, floor: Int) -> Bool {
-  keep_clear(cuts) and every cut in cuts { cut.is_sealed(network) and cut.separator.size <= floor }
-}
-
-// No cut has a node of an earlier one's side.
-spec fn keep_clear(cuts: [Cut]) -> Bool {
-  every j, later in cuts {
-    every i in 0..j {
-      every node in cuts[i].side { not later.side.has(node) and not later.separator.has(node) }
-    }
-  }
-}
-
-spec fn are_flagged(cuts: [Cut], flags: [Bool]) -> Bool {
-  every cut in cuts {
-    (every node in cut.side { flags.get(node) == true })
-      and every node in cut.separator { flags.get(node) == true }
-  }
-}
-
 // A new separator has no node of an earlier side, since all the neighbors of those are anchors.
 proof fn cut_is_clear(
   cuts: [Cut],
@@ -81,50 +61,6 @@ proof fn cut_is_clear(
   require cut.is_tight(network), cut.separator.size <= floor
   require cut.blocks(network, source, is_anchor)
   claim are_small_cuts(cuts + [cut], network, floor)
-}
-
-// The flagged nodes are the separator, and some of the sides that it leaves, in full.
-spec fn are_whole_sides(flags: [Bool], network: Network, separator: [Int]) -> Bool {
-  flags.size == network.size()
-    and (every node in separator { flags.get(node) == true })
-    and every node, row in network.neighbors {
-      if flags[node] and not separator.has(node) {
-        every next in row { flags[next] }
-      }
-    }
-}
-
-// `reached` has the newly marked nodes. Removing marked ones never parts them from `start`.
-spec fn has_spread(
-  reached: [Int],
-  network: Network,
-  start: Int,
-  before: [Bool],
-  after: [Bool],
-) -> Bool {
-  after.size == before.size
-    and reached.first() == start
-    and reached.all_distinct(node => node)
-    and (every node in reached { before.get(node) == false })
-    and (every node, flag in after { flag == (before[node] or reached.has(node)) })
-    and every division: Division<Int> {
-      if is_clean(network, division)
-          and every node in division.removed { before.get(node) == true } {
-        every node in reached { division.side.has(node) == division.side.has(start) }
-      }
-    }
-}
-
-proof fn side_is_a_cut(network: Network, start: Int, cut: Cut, before: [Bool], after: [Bool]) {
-  require is_separator(network, cut.separator), is_rising(cut.separator)
-  require are_whole_sides(before, network, cut.separator)
-  require has_spread(cut.side, network, start, before, after)
-  require every node in cut.side {
-    every next in network.neighbors[node] { after[next] }
-  }
-
-  claim cut.is_real(network) and are_whole_sides(after, network, cut.separator)
-  claim is_side(network, cut.separator, cut.side)
 }
 
 // The parts have every tough group that has lost a node, and no other.
