@@ -40,10 +40,17 @@ pub spec fn Weakness.is_right(self, network: Network, floor: Int) -> Bool {
 pub fn weakness(network: Network, floor: Size) -> Weakness {
   claim result.is_right(network, floor)
 
+  // There's no search for thinning to speed up if some node has at most `floor` links, since its
+  // neighbors will do as the separator, or if all the nodes are linked to each other.
   fewest = network.neighbors.map(row => row.size).min() else 0
   if floor < fewest < network.size() - 1 {
     // A thinned network has about 2k links at each node, which only pays if that's under half.
     most = network.count_link_ends() / network.size() / 4
+
+    // Each k that's too low wastes a pass over the links, and a piece is often a little tougher
+    // than the floor, so this starts a few above it. That also leaves a sparse network as it is.
+    // The 4 is a matter of tuning, but another number could choose another of the smallest
+    // separators.
     var k = floor + 4
     while k < most {
       decreases most - k

@@ -35,6 +35,7 @@ pub spec fn Cut.blocks(self, network: Network, source: Int, is_target: [Bool]) -
   @is_sealed(network) and @side.has(source) and every node in @side { is_target.get(node) == false }
 }
 
+// The cuts keep clear of each other, and each has at most `floor` nodes in its separator.
 pub spec fn are_small_cuts(cuts: [Cut], network: Network, floor: Int) -> Bool {
   keep_clear(cuts) and every cut in cuts { cut.is_sealed(network) and cut.separator.size <= floor }
 }

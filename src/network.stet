@@ -55,7 +55,7 @@ fn sort_without_repeats(edit nodes: List<Int>) {
 
 pub fn Network.size(self) -> Size { @neighbors.size }
 
-// Each link has two.
+// Each link has two ends.
 pub fn Network.count_link_ends(self) -> Size {
   claim result <= @size() * @size()
 
@@ -64,6 +64,10 @@ pub fn Network.count_link_ends(self) -> Size {
     invariant count <= at * @size()
 
     proof pigeonhole_in_range(row, node => node, 0, @size())
+
+    // The rows are all in memory, so the clamp never applies. But the prover doesn't know that, and
+    // has to rule out an overflow. The count only steers searches, so no answer's proof rests on
+    // it.
     count = min(count + row.size, Size.max_items())
   }
 
@@ -132,7 +136,9 @@ pub spec fn Network.is_left_of(self, whole: Network, is_gone: [Bool]) -> Bool {
   }
 }
 
-// The flagged nodes keep their numbers, but lose their links.
+// Returns a copy in which the flagged nodes keep their numbers, but lose their links. That takes
+// one pass over the network, however many there are. `unlink` would take quadratic time for
+// thousands of nodes around one hub, since each of them shifts the rest of the hub's row.
 internal fn Network.without(self, is_gone: [Bool]) -> Network {
   proved require is_gone.size == @size()
   claim result.is_left_of(self, is_gone)
@@ -144,7 +150,8 @@ internal fn Network.without(self, is_gone: [Bool]) -> Network {
   }
 }
 
-// Drops all the links of these nodes.
+// Drops all the links of these nodes. It only touches their rows and their neighbors', so it suits
+// a few nodes at a time, where `without` would take a pass over the network for each call.
 internal fn Network.unlink(edit self, nodes: [Int]) {
   proved require @has_nodes(nodes)
   claim @size() == (old self).size() and every a, row in @neighbors {
@@ -209,6 +216,8 @@ fn positions_among(row: [Int], members: [Int], positions: [Int]) -> List<Int> {
   var found = List<Int>()
 
   // A hub can be in as many small groups as it has links, so its row mustn't be read for each one.
+  // But a binary search of a long row takes about 16 steps, so looking each member up only pays if
+  // the row is that many times as long. Both ways give the same answer.
   if row.size / 16 > members.size {
     for position, member in members {
       if has_sorted(row, member) { found.push(position) }

@@ -72,6 +72,8 @@ fn parts_around(network: Network, cuts: [Cut], floor: Size) -> List<List<Int>> {
   var is_shed = List.filled(network.size(), false), parts = List<List<Int>>()
   shed(network, cuts, floor, edit is_shed, edit parts)
 
+  // The first cuts can be most of the network, so one pass drops their links. The later ones come
+  // singly, and there can be thousands, so each is unlinked in place.
   var left = network.without(is_shed), leads = Leads.new(left, floor)
   for cut in cuts { leads.add(left, cut.separator) }
   while leads.find_cut(left, floor) is some(cut) {
