@@ -42,6 +42,11 @@ pub spec fn FanSearch.is_ready(self, network: Network) -> Bool {
   @flow.is_empty(network.size()) and @is_between_rounds()
 }
 
+// It's ready for this network once its paths have been cleared.
+pub spec fn FanSearch.fits(self, network: Network) -> Bool {
+  @flow.feeder.size == network.size() and @is_between_rounds()
+}
+
 pub spec fn FanSearch.is_between_rounds(self) -> Bool {
   @reached.is_empty() and is_listing(@reached, @distance)
 }

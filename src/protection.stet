@@ -10,17 +10,14 @@ part proofs/protection
 import ./anchors { Anchors }
 import ./blocks { Block }
 import ./bottlenecks { Fan, Side }
-import ./divisions {
-  Division, has_at_least, is_threat, is_unprotected_separator, spares, splits, strands, withstands,
-}
-import ./fans { FanSearch, has_direct_fan }
-import ./flows { paths_tie }
+import ./divisions { Division, is_threat, is_unprotected_separator, spares, splits, withstands }
+import ./fans { FanSearch }
 import ./groups { divides, is_measured, splits_with }
 import ./network { Network, is_listed, is_rising }
 import ./renaming {
   measured_alike, renamed, splits_when_named, splits_when_numbered, stands_for, whole_is_measured,
 }
-import ./separators { no_cut_is_narrower, seed_has_enough_anchors }
+import ./sweeps { probe, surround }
 
 // The block is the usual one, unless that one's separator has a protected node and some other has
 // none. Then it has such a separator instead.
@@ -139,51 +136,18 @@ fn search_from(network: Network, k: Size, seed: Int, is_protected: [Bool]) -> Li
 
   var search = FanSearch.new(network), side = Side.new(network), anchors = Anchors.new(network)
   anchors.add(network, seed, k + 1)
-  anchors.add_all(network, network.neighbors[seed], k + 1)
-  proof seed_has_enough_anchors(network, k, seed, anchors.is_anchor)
+  surround(network, seed, k, edit anchors)
   while anchors.next() is some(source) {
     decreases anchors.count_left()
     invariant keep_with_seed(network, k, seed, is_protected, anchors.is_anchor)
 
-    found = probe(network, source, anchors.is_anchor, k, is_protected, edit search, edit side)
-    if found is some(separator) { return separator }
+    if probe(network, source, anchors.is_anchor, k, edit search) {
+      fan = Fan { network, flow: search.flow, source, is_target: anchors.is_anchor }
+      if fan.unprotected_separator(edit side, is_protected) is some(separator) { return separator }
+    }
+
     anchors.add(network, source, k + 1)
   }
 
   none
-}
-
-// Returns a separator with no protected node that cuts the source off from all the targets.
-fn probe(
-  network: Network,
-  source: Int,
-  is_target: [Bool],
-  k: Size,
-  is_protected: [Bool],
-  edit search: FanSearch,
-  edit side: Side,
-) -> List<Int>? {
-  proved require withstands(network, k), k + 1 < network.size()
-  proved require is_target.size == network.size(), is_target.get(source) == false
-  proved require has_at_least(is_target, k + 1), is_protected.size == network.size()
-  proved require search.is_ready(network), side.is_inside.size == network.size()
-  claim search.is_ready(network) and side.is_inside.size == network.size()
-  claim match result {
-    some(nodes) => is_unprotected_separator(network, nodes, is_protected, k)
-    none => is_never_stranded(network, source, is_target, k, is_protected)
-  }
-
-  if has_direct_fan(network, source, is_target, k + 1) { return none }
-
-  var found: List<Int>? = none
-  bottleneck = search.widen(network, source, is_target, k + 1)
-  proof paths_tie(search.flow, network, source, is_target)
-  if bottleneck is some(cut) {
-    proof no_cut_is_narrower(cut, network, source, is_target, k)
-    fan = Fan { network, flow: search.flow, source, is_target }
-    found = fan.unprotected_separator(edit side, is_protected)
-  }
-
-  search.clear()
-  found
 }

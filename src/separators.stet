@@ -9,14 +9,13 @@ part proofs/separators
 
 import ./anchors { Anchors }
 import ./bottlenecks { Fan, Side, is_found }
-import ./cuts { Cut }
 import ./divisions {
   Division, are_separators, has_at_least, is_in_a_separator, splits, strands, withstands,
 }
-import ./fans { FanSearch, count_targets, has_direct_fan }
-import ./flows { paths_tie }
+import ./fans { FanSearch }
 import ./groups { one_is_left }
 import ./network { Network }
+import ./sweeps { probe, surround }
 
 pub data Separators {
   // Each is in rising order. If there are more than the limit, this has just one more than that.
@@ -57,8 +56,7 @@ internal fn smallest_separators(network: Network, k: Size, limit: Size) -> Separ
 
     seeded.add(network, seed, k + 1)
     var anchors = copy seeded
-    anchors.add_all(network, network.neighbors[seed], k + 1)
-    proof seed_has_enough_anchors(network, k, seed, anchors.is_anchor)
+    surround(network, seed, k, edit anchors)
     spec before = separators
     spec is_anchor = anchors.is_anchor
     separators.sweep(network, anchors, k, limit)
@@ -86,42 +84,12 @@ fn Separators.sweep(edit self, network: Network, take first: Anchors, k: Size, l
     decreases anchors.count_left()
     invariant @is_sweeping(network, old first.is_anchor, anchors.is_anchor, k, limit)
 
-    @probe(network, source, anchors.is_anchor, k, limit, edit search, edit side)
+    if probe(network, source, anchors.is_anchor, k, edit search) {
+      fan = Fan { network, flow: search.flow, source, is_target: anchors.is_anchor }
+      fan.list_separators(edit side, limit, edit @found)
+      fan.flag_separators(edit side, edit @is_key)
+    }
+
     anchors.add(network, source, k + 1)
   }
-}
-
-// Finds the separators that cut the source off from all the targets.
-fn Separators.probe(
-  edit self,
-  network: Network,
-  source: Int,
-  is_target: [Bool],
-  k: Size,
-  limit: Size,
-  edit search: FanSearch,
-  edit side: Side,
-) {
-  proved require withstands(network, k), k + 1 < network.size(), @are_real(network, k)
-  proved require is_target.size == network.size(), is_target.get(source) == false
-  proved require has_at_least(is_target, k + 1)
-  proved require search.is_ready(network), side.is_inside.size == network.size()
-  claim search.is_ready(network) and side.is_inside.size == network.size()
-  claim @are_real(network, k) and @has_grown_from(old self, limit)
-  claim every division: Division<Int> {
-    if strands(network, division, source, is_target, k) { @cover(division, limit) }
-  }
-
-  if has_direct_fan(network, source, is_target, k + 1) { return }
-
-  bottleneck = search.widen(network, source, is_target, k + 1)
-  proof paths_tie(search.flow, network, source, is_target)
-  if bottleneck is some(cut) {
-    proof no_cut_is_narrower(cut, network, source, is_target, k)
-    fan = Fan { network, flow: search.flow, source, is_target }
-    fan.list_separators(edit side, limit, edit @found)
-    fan.flag_separators(edit side, edit @is_key)
-  }
-
-  search.clear()
 }

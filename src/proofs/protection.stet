@@ -57,20 +57,6 @@ proof fn unavoidable_in_piece(
   }
 }
 
-// Removing at most `k` nodes that aren't protected never cuts the source off from all the targets.
-spec fn is_never_stranded(
-  network: Network,
-  source: Int,
-  is_target: [Bool],
-  k: Int,
-  is_protected: [Bool],
-) -> Bool {
-  every division: Division<Int> {
-    not (strands(network, division, source, is_target, k)
-      and spares(division.removed, is_protected))
-  }
-}
-
 // Removing at most `k` nodes that aren't protected never parts an anchor from the seed.
 spec fn keep_with_seed(
   network: Network,
