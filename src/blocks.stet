@@ -7,8 +7,8 @@ import ./divisions { Division }
 import ./groups { Group, divides, is_in_one_of, is_measured, is_within, share_no_node, splits_with }
 import ./network { Network, is_rising }
 import ./renaming {
-  is_renaming, measured_alike, numbered_group, renamed, stands_for, tough_alike, whole_is_measured,
-  within_alike,
+  is_renaming, numbered_group, piece_is_measured, renamed, stands_for, tough_alike,
+  whole_is_measured, within_alike,
 }
 import ./splitting {
   are_apart, are_smaller_parts, groups_are_in_range, keep_tough_groups, share_no_group, split,
@@ -284,16 +284,12 @@ fn examine(
   }
 
   separator = measured.separator.map(nodes => renamed(nodes, members))
-  proof whole_is_measured(piece, measured.connectivity, measured.separator)
-  proof measured_alike(
+  proof piece_is_measured(
     piece,
     members,
     network.links(),
-    range_list(0, members.size),
-    members,
     measured.connectivity,
     measured.separator,
-    separator,
   )
   :tough(Block { members, connectivity: measured.connectivity, separator })
 }

@@ -15,7 +15,7 @@ import ./fans { FanSearch }
 import ./groups { divides, is_measured, splits_with }
 import ./network { Network, is_listed, is_rising }
 import ./renaming {
-  measured_alike, renamed, splits_when_named, splits_when_numbered, stands_for, whole_is_measured,
+  piece_is_measured, renamed, splits_when_named, splits_when_numbered, stands_for,
 }
 import ./sweeps { probe, surround }
 
@@ -106,17 +106,7 @@ fn better_separator(
   found = search_from(piece, connectivity, seed, flags)
   better = found.map(nodes => renamed(nodes, members))
   proof if found is not none {
-    whole_is_measured(piece, connectivity, found)
-    measured_alike(
-      piece,
-      members,
-      network.links(),
-      range_list(0, members.size),
-      members,
-      connectivity,
-      found,
-      better,
-    )
+    piece_is_measured(piece, members, network.links(), connectivity, found)
   } else {
     unavoidable_in_piece(piece, flags, block, network, is_protected)
   }

@@ -195,6 +195,27 @@ pub proof fn whole_is_measured(network: Network, k: Int, separator: List<Int>?) 
   }
 }
 
+// What's known of a whole piece holds for the members that its nodes stand for.
+pub proof fn piece_is_measured<Node: Key + Copy>(
+  piece: Network,
+  members: [Node],
+  links: [(Node, Node)],
+  k: Int,
+  separator: List<Int>?,
+) {
+  require stands_for(piece, members, links), withstands(piece, k)
+  require match separator {
+    some(nodes) => nodes.size == k and is_separator(piece, nodes)
+    none => k == max(piece.size() - 1, 0) and is_clique(piece)
+  }
+
+  spec named = separator.map(nodes => nodes.map(node => members[node]))
+  claim is_measured(links, members, k, named)
+
+  whole_is_measured(piece, k, separator)
+  measured_alike(piece, members, links, range_list(0, members.size), members, k, separator, named)
+}
+
 proof fn splits_is_divides(network: Network, nodes: [Int], division: Division<Int>) {
   require nodes.size == network.size(), every node in 0..network.size() { nodes[node] == node }
   claim splits(network, division) == divides(network.links(), nodes, division)

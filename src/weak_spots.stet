@@ -14,8 +14,8 @@ import ./groups {
 import ./link_index { LinkIndex }
 import ./network { Network, is_rising, nodes_marked }
 import ./renaming {
-  is_renaming, measured_alike, named_division, numbered_division, renamed, side_alike,
-  splits_when_named, splits_when_numbered, stands_for, whole_is_measured,
+  is_renaming, named_division, numbered_division, piece_is_measured, renamed, side_alike,
+  splits_when_named, splits_when_numbered, stands_for,
 }
 import ./separators { Separators, smallest_separators }
 import ./sides { sides_without }

@@ -228,12 +228,7 @@ proof fn weakness_is_measured<Node: Key + Copy>(
   claim (separator is none)
     != any division: Division<Node> { splits_with(links, names, division, k) }
 
-  whole_is_measured(network, k, separator)
-  everyone = range_list(0, names.size)
-  if separator is some(nodes) {
-    named = nodes.map(node => names[node])
-    measured_alike(network, names, links, everyone, names, k, separator, named)
-  }
+  piece_is_measured(network, names, links, k, separator)
 }
 
 // Lists in rising order only have the same nodes if they're the same list.
