@@ -12,11 +12,13 @@
 pub module
 
 import ./src/blocks {
-  are_breadth_first, are_listed_once, are_maximal, are_nested, have_nearest_parents, miss_nothing,
+  all_blocks, are_breadth_first, are_listed_once, are_maximal, are_nested, have_nearest_parents,
+  miss_nothing,
 }
+import ./src/hierarchy { are_usual_but_for, blocks_for }
 import ./src/levels { are_highest, highest }
 import ./src/link_index
-import ./src/numbering { are_the_nodes, named_blocks, survey }
+import ./src/numbering { are_the_nodes, number_nodes }
 import ./src/weak_spots { report_on }
 
 pub type Block<Node> = blocks.Block<Node>
@@ -68,12 +70,13 @@ pub fn find_blocks<Node: Key + Copy + Owned>(
   claim every block in result.blocks { block.spares_if_it_can(links, protected) }
 
   // Protecting members changes nothing else. proved.stet says that of a call with and one without.
-  claim survey(links, nodes).gives(result.blocks, protected)
+  spec given = number_nodes(links, nodes)
+  claim are_usual_but_for(result.blocks, all_blocks(given.network), given.names, protected)
 
   claim are_highest(result.levels, result.blocks, result.blocks.map(block => block.connectivity))
   claim are_highest(result.depths, result.blocks, result.blocks.map(block => block.depth))
 
-  found = named_blocks(links, nodes, protected)
+  found = blocks_for(links, nodes, protected)
   Hierarchy {
     levels: highest(found, found.map(block => block.connectivity)),
     depths: highest(found, found.map(block => block.depth)),

@@ -7,11 +7,12 @@ must not panic
 must terminate
 
 import ./cohesion { Block, Hierarchy, WeakSpotReport, find_blocks, find_weak_spots, index_links }
+import ./src/blocks { all_blocks }
 import ./src/divisions { Division }
 import ./src/groups { divides, have_same_nodes, share_no_node }
 import ./src/levels { are_highest }
 import ./src/network { is_listed }
-import ./src/numbering { survey }
+import ./src/numbering { number_nodes }
 
 pub fn blocks_of_ints(links: [(Int, Int)], nodes: [Int], protected: [Int]) -> Hierarchy<Int> {
   find_blocks(links, nodes, protected)
@@ -34,8 +35,8 @@ pub fn with_and_without(
     is_usual_but_for(result.0.blocks[at], block, protected)
   }
 
-  // The claims of `find_blocks` are about this call, so the proof has to know that it returns.
-  _ = survey(links, nodes)
+  // The claims of `find_blocks` are about these calls, so the proof has to know that they return.
+  _ = all_blocks(number_nodes(links, nodes).network)
   found = find_blocks(links, nodes, protected)
   usual = find_blocks(links, nodes)
   prove found.blocks.size == usual.blocks.size
