@@ -1,7 +1,18 @@
 # cohesion
-A Stet package that finds the nested, overlapping groups in a network that stay connected despite the loss of ever more members, with a smallest separator for each. These are Moody and White's cohesive blocks, also known as k-components. It also shows every weak spot of a group, worst first.
+A group can have many links and still hang on two key members. This Stet package finds such weaknesses in a network, and the tougher groups inside it.
 
-A group can have many links and still hang on two key members. Here, two teams of four share Cy and Di, and a trio hangs on Gil's link to Flo:
+You give it a list of links. It returns the nested, overlapping groups that stay connected despite the loss of ever more members, which are called *blocks*. Each comes with its *connectivity*, which is the fewest members whose loss would split it, and a *separator*, which is one such set of members. These are Moody and White's cohesive blocks, also known as k-components. The package can also list every weak spot of a group, worst first.
+
+## Getting started
+Make a program, unless you have one, and add the package to it. The package needs no permissions.
+
+```sh
+stet new app tool empty
+cd app
+stet add PATH_TO_THIS_FOLDER local/cohesion
+```
+
+Put this in src/main.stet, and run it with `stet run`. In its network, two teams of four share Cy and Di, and a trio hangs on Gil's link to Flo.
 
 ```stet
 import local/cohesion { Hierarchy }
@@ -57,7 +68,9 @@ fn main() {
 Levels: Ann 3, Bo 3, Cy 3, Di 3, Ed 3, Flo 3, Gil 2, Hal 2, Ivy 2
 ```
 
-To add it to your program, run `stet add PATH_TO_THIS_FOLDER local/cohesion`. It needs no permissions. demo/main.stet prints the blocks of Zachary's karate club as a tree, and `stet build demo/main.stet -o tmp/demo && tmp/demo` builds and runs it.
+Each line but the last shows a block, with its connectivity first. The whole network falls apart without Gil, but it takes the loss of both Cy and Di to part the two teams. A member's level is the connectivity of the toughest block that has them.
+
+For a real network, use `stet build`, which optimizes the program, and read the [limits](#limits) first.
 
 ## What you get
 `find_blocks(links)` takes pairs of nodes, which can be integers, Texts or other values that a Map can have as keys. They have to own their data, so use a Text and not a Str. A link's direction doesn't matter, and repeats and links from a node to itself add nothing. To include nodes that have no links, write `find_blocks(links, nodes: everyone)`.
@@ -171,6 +184,21 @@ A group whose members are all linked to each other, or that has one member or no
 
 A small group can have a billion weak spots, so at most 10,000 are listed. To change that, write `find_weak_spots(index, group, limit: 100)`. The limit may be 0. If there are more, exactly that many are listed, and `is_complete` is false. **The worst may then be missing,** since the ones that are listed are just the first that were found. The same input always gets the same ones. The connectivity and the key members are exact whatever the limit.
 
+## Limits
+The package refuses no network, but some take minutes or gigabytes. These times are from one core of one machine, and another may take two or three times as long. [SPEED.md](SPEED.md) has all the measurements.
+
+For `find_blocks`:
+- **About 100,000 nodes is the practical limit** for a clustered network whose nodes have up to about 20 links each. That can take 30 s, and the time grows faster than the size.
+- **That limit isn't for large teams that are held by many links.** A team has a link between each two of its members, and 100 teams of 100 can take 17 s, with only 10,000 nodes. Teams that hang on a few links are quick, whatever their size.
+- **A connectivity in the hundreds can take minutes,** even in a network of a few thousand nodes.
+- Protecting members takes one more search for each block whose separator has one of them.
+
+For `find_weak_spots`:
+- **About 30,000 members is the practical limit** for a group that has thousands of weak spots, even with a `limit` of 0. The time grows with the square of the size, and a high connectivity is costly here as well.
+- **Such a group can need gigabytes.** A path of 30,000 members needs 950 MB with Ints, and 6.7 GB with names. To need less, pass a lower `limit`, or number the members and look up just the names that you show.
+- **At most 10,000 weak spots are listed,** unless you pass another `limit`. If `is_complete` is false, the worst may be missing.
+- The size of the network around a group only matters to `index_links`, even if the group has a hub with many links.
+
 ## What's proved
 The proofs are for nodes that are Ints or Texts, and take Stet's standard library as correct. Every call ends, and never panics, unless it runs out of memory. Nothing is proved about how long it takes.
 
@@ -196,105 +224,33 @@ These compare two calls, and are only proved for nodes that are Ints:
 - Protecting members changes nothing but separators. A separator is only replaced if it has a protected member, and its replacement has none.
 - If you ask for a block's weak spots, you get the same connectivity, and a complete list includes the block's separator. This is proved for blocks that were found without `nodes` or `protected`.
 
-The claims are in cohesion.stet and proved.stet, and src/groups.stet, src/blocks.stet, src/numbering.stet and src/weak_spots.stet define their terms. They cover the search for paths and cuts too, so nothing rests on a check at run time.
+The claims are in cohesion.stet and proved.stet, and the modules in src/ that those import define their terms. They cover the search for paths and cuts too, so nothing rests on a check at run time.
 
 `stet add` still reports unproved guards and loops that may not terminate, since it counts them without reading the claims. The proofs above rule those out, and `stet prove deps` runs them again in your own project. Your own claims can build on the package's, which takes a minute or two to prove the first time. Write `claim never panics` and `claim terminates` on a function that calls the package, since a release with `must not panic` or `must terminate` over that call is refused.
 
 ## What's only tested
-- The order of a block's members, its separator and its children, and of `levels` and `depths`. Also that `children` has no repeats.
-- The order of the members in a weak spot and of the key members, and how ties are settled: which side stays, and which of two sides or weak spots comes first.
-- That the order of the links doesn't change the groups, or a group's weak spots.
-- That the order of the protected members, repeats and names that aren't in the network don't affect which separator is chosen.
-- That the examples above print what's shown, and that the first prints the right tree for other links.
-- That a program which adds the package can be proved and released, with nodes of several types and claims of its own. The scripts in test/ try such claims for nodes that are Ints. Those in slow/, which are run by hand, add other types and `claim terminates`.
-- That asking about a small group doesn't take a pass over the network.
-- That groups which can only be cut off one after another don't each take such a pass. The tests draw rows of hundreds of groups, with several kinds of core.
-- That a dense group of a few thousand members gets its weak spots in seconds, if its connectivity is low. The tests draw rows of large teams, with a connectivity of up to 8.
+Tests check these, but no proof covers them:
+- A block's members, its separator and its children are in the right order, and so are `levels` and `depths`. No child is listed twice.
+- The members in a weak spot and the key members are in the right order. Ties are settled as described above: which side stays, and which of two sides or weak spots comes first.
+- The order of the links doesn't change the groups, or a group's weak spots.
+- The order of the protected members, repeats and names that aren't in the network don't affect which separator is chosen.
+- The examples above print what's shown, and the first prints the right tree for other links.
+- A program that adds the package can be proved and released, with nodes of several types and claims of its own. The scripts in test/ try such claims for nodes that are Ints. Those in slow/, which are run by hand, add other types and `claim terminates`.
+- Asking about a small group doesn't take a pass over the network.
+- Groups that can only be cut off one after another don't each take such a pass. The tests draw rows of hundreds of groups, with several kinds of core.
+- A dense group of a few thousand members gets its weak spots in seconds, if its connectivity is low. The tests draw rows of large teams, with a connectivity of up to 8.
 
 The tests also compare the blocks and the smallest separators with a model that tries every set of nodes, on all networks of up to 5 nodes and on random ones of up to 12. Larger ones get lighter checks.
 
-## Speed
-All the times are from one core of one machine, and another may take two or three times as long. The nodes are Ints unless it says otherwise.
+## Where things are
+| Place | What it holds |
+|-|-|
+| cohesion.stet | This is all that a program imports: the three functions, with their claims. proved.stet has the claims that compare two calls. |
+| src/ | These modules do the work. `find_blocks` starts in hierarchy.stet, and `find_weak_spots` in weak_spots.stet. A module's tests are in the .tests file beside it. |
+| src/proofs/ | The lemmas are here. Read [its README.md](src/proofs/README.md) before you change a proof. |
+| demo/ | The examples above are here. So is main.stet, which prints the blocks of Zachary's karate club if you run `stet run demo/main.stet`. |
+| tests/ | These quick tests call the package as a user would, and `stet test` runs them. The model and the sample networks are here too. |
+| test/ | These programs time large networks, or add the package to a new program. `stet test --scripts` runs them, and test/support/ has what they share. |
+| slow/ | These are like those in test/, but can take over a minute, so they're run by hand. |
 
-### Blocks
-These times are from test/large.stet with the argument 200000. That whole run needs 160 MB.
-
-| Network | Nodes | Links | Blocks | Time |
-|-|-:|-:|-:|-:|
-| A grid | 200,000 | 400,000 | 1 | 0.3 s |
-| A row of cliques, each linked to the next two | 200,000 | 480,000 | 40,001 | 1 s |
-| Small cliques, loosely joined | 200,000 | 550,000 | 33,333 | 2.5 s |
-| Overlapping teams, as of a paper's authors | 266,000 | 1,400,000 | 41,037 | 3 s |
-| Random, sparse | 200,000 | 1,000,000 | 7 | 4 s |
-| Random, dense, with a connectivity of about 300 | 894 | 200,000 | 5 | 9 s |
-| Points in a square, linked to those nearby | 100,000 | 659,000 | 4,138 | 30 s |
-
-**For a clustered network whose nodes have up to about 20 links each, 100,000 nodes is about the practical limit.** In the last row, random points in a unit square are linked if they're within 0.0065 of each other. At that many links for each node, the time grows faster than the size: 1.3 s for 15,000 points, 30 s for 100,000, and a minute and a half for 200,000.
-
-**That limit isn't for large teams that are held by many links.** A team has a link between each two of its members. In these networks, from slow/limits.stet, one end of some links has been moved to a random node:
-
-| Teams | Links moved | Nodes | Links | Blocks | Time |
-|-|-:|-:|-:|-:|-:|
-| 10,000 teams of 10 | 5% | 100,000 | 450,000 | 11,622 | 2 s |
-| 5,000 teams of 20 | 5% | 100,000 | 950,000 | 5,855 | 12 s |
-| 2,000 teams of 30 | 5% | 60,000 | 870,000 | 2,446 | 23 s |
-| 30 teams of 100 | 2% | 3,000 | 148,500 | 39 | 5 s |
-| 100 teams of 100 | 2% | 10,000 | 495,000 | 125 | 17 s |
-
-Likewise, a row of 2,000 teams of 30, each linked to the next ten, takes 12 s. Teams that hang on a few links are quick, whatever their size. These times are from test/dense.stet and test/rows.stet:
-
-| Network | Nodes | Links | Blocks | Time |
-|-|-:|-:|-:|-:|
-| Five teams of 1,000 in a ring, each with two links to the next | 5,000 | 2,500,000 | 6 | 0.2 s |
-| Two teams of 2,000, joined by three links | 4,000 | 4,000,000 | 3 | 0.2 s |
-| A row of teams of five, around a head office of 200 | 40,200 | 124,000 | 8,002 | 0.1 s |
-| Such a row around a social network of 20,000 | 100,000 | 308,000 | 16,002 | 0.3 s |
-
-A block with connectivity k takes up to k²/2 searches for k paths, besides at most one for each member. So a connectivity in the hundreds is costly too, even in a small network. With 33 links to the next team, that ring of five has a connectivity of 66 and takes 6 s. With 100 links, it takes over two minutes.
-
-### Protected members
-A block whose separator has a protected member takes one more search, with at most one search for paths from each member. Other blocks take none. These times are from test/protected.stet with the argument 200000. With everyone protected, each of those searches runs to its end.
-
-| Network | Nodes | With none protected | With half | With all |
-|-|-:|-:|-:|-:|
-| A ring | 200,000 | 0.2 s | 0.2 s | 0.3 s |
-| A grid | 200,000 | 0.2 s | 0.7 s | 0.7 s |
-| Overlapping teams | 266,000 | 3 s | 3 s | 3 s |
-| Random, sparse | 200,000 | 4 s | 5 s | 7 s |
-| Points in a square, linked to those nearby | 100,000 | 30 s | 30 s | 30 s |
-
-### Weak spots
-These times are from test/weak_spots.stet, with no argument and with 30000, and from test/dense.stet. They include indexing the links, and use the default limit unless they give another.
-
-| Group | Members | Connectivity | Weak spots listed | Time | With ten times the members |
-|-|-:|-:|-:|-:|-:|
-| A grid | 2,916 | 2 | 4 | 0.01 s | 0.1 s |
-| Two teams of 30, linked in pairs, with a limit of 100 | 60 | 30 | 100 | 0.01 s | |
-| A row of teams of five | 3,002 | 2 | 999 | 0.03 s | |
-| A path | 3,000 | 1 | 2,998 | 0.05 s | 3 s |
-| Five teams of 1,000 in a ring | 5,000 | 4 | 160 | 0.2 s | |
-| A team of 2,000, with a chain of 200 that leaves it and comes back | 2,200 | 2 | 10,000 | 0.2 s | |
-| A ring | 3,000 | 2 | 10,000 | 0.3 s | 10 s |
-| A ring where each is linked to the next five | 3,000 | 10 | 10,000 | 1 s | 44 s |
-
-| Every block in turn, once they've been found | Nodes | Blocks | Time | With ten times the nodes |
-|-|-:|-:|-:|-:|
-| Separate rings of four | 80,000 | 20,001 | 0.1 s | |
-| Overlapping teams | 4,026 | 654 | 0.1 s | 11 s |
-| Random, sparse | 3,000 | 7 | 0.1 s | 8 s |
-| Points in a square, linked to those nearby | 3,000 | 178 | 0.3 s | 8 s |
-
-**About 30,000 members is the practical limit for a group that has thousands of weak spots.** Each one that's listed takes a pass over the group, and each key member can take several, so the time grows with the square of the size. A lower limit saves the passes for the weak spots, but not those for the key members. A high connectivity is costly here as well. The size of the network around a group only matters to `index_links`.
-
-**Such a group can need gigabytes, and seven times as much with names as with numbers.** Each weak spot that's listed has its own copy of every member that it cuts off. These figures are the peak memory of slow/limits.stet, for a path of 30,000:
-
-| Limit | With Ints | With names like "member.123@example.org" |
-|-|-:|-:|
-| 10,000, the default | 950 MB | 6.7 GB |
-| 1,000 | 70 MB | 460 MB |
-| 100 | 14 MB | 60 MB |
-| 0 | 14 MB | 19 MB |
-
-There are two ways to need less:
-- Pass a lower `limit`. The connectivity and the key members stay exact, but the list may lack the worst weak spot.
-- Number the members, and give the numbers to `index_links` and `find_weak_spots`. Then look up just the names that you show.
+[NOTES.md](NOTES.md) lists the rules that must always hold. To check a change, run `stet prove --thorough` and then `stet test --thorough --scripts`.
