@@ -47,10 +47,9 @@ pub fn weakness(network: Network, floor: Size) -> Weakness {
     // A thinned network has about 2k links at each node, which only pays if that's under half.
     most = network.count_link_ends() / network.size() / 4
 
-    // Each k that's too low wastes a pass over the links, and a piece is often a little tougher
-    // than the floor, so this starts a few above it. That also leaves a sparse network as it is.
-    // The 4 is a matter of tuning, but another number could choose another of the smallest
-    // separators.
+    // Each k that's too low wastes a pass over the links, so this starts a few above the floor,
+    // which also leaves a sparse network as it is. The 4 is a matter of tuning, but changing it can
+    // change which of the smallest separators is found.
     var k = floor + 4
     while k < most {
       decreases most - k

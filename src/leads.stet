@@ -39,7 +39,8 @@ pub fn Leads.new(network: Network, floor: Size) -> Leads {
   link_ends = network.count_link_ends()
 
   // A member of a tough group has at least `width` links, so at this spacing it has a chance of at
-  // least one in four of being a target. At a finer one, hardly any side would be free of targets.
+  // least one in four of being a target. At a finer one, few sides would be free of targets. The 4
+  // only affects the speed, and not by much.
   var scales = List<Scale>(), spacing = 4 * width
 
   // At a larger scale, there might not be a target for each path.

@@ -66,8 +66,7 @@ pub fn Network.count_link_ends(self) -> Size {
     proof pigeonhole_in_range(row, node => node, 0, @size())
 
     // The rows are all in memory, so the clamp never applies. But the prover doesn't know that, and
-    // has to rule out an overflow. The count only steers searches, so no answer's proof rests on
-    // it.
+    // `must not panic` needs it to rule out an overflow.
     count = min(count + row.size, Size.max_items())
   }
 
